@@ -1,0 +1,27 @@
+# Notes
+
+## Open questions about the spec
+- **If the most specific rule's premises can't be met, is a less specific rule tried?** The spec
+  doesn't say. It isn't: the missing provider is reported. Otherwise a forgotten rule would silently
+  change which provider is used.
+- **How many rules on a cycle have to permit it?** The spec says "a rule", so one is enough. Every
+  cycle needs its own, so a second way around that avoids that rule is still refused.
+- **When is a request "ever-growing"?** No program can tell in general, since rules can compute
+  anything. So the search has two limits that the caller can change, on how much deeper requests
+  get and on how many there are. Permitting cycles lifts neither, as such a tree would be infinite.
+- **May two heads overlap if a third covers just what they share?** The spec makes no exception, so
+  they're still refused.
+
+## What must always hold
+1. A rule is only used for a request that its head matches, and a variable stands for the same thing
+   everywhere in that rule.
+2. I get the most specific rule that matches, whatever order the rules were added in.
+3. Two heads that overlap are refused unless one is strictly more specific. No other pair is.
+4. A tree is complete: every premise has a provider, and a request that comes up twice is resolved
+   once.
+5. A tree never has a cycle that none of the rules on it permits.
+6. Resolving always stops, and if there's no tree, I get a real chain from my request to the trouble.
+
+## Other rules
+- A name with a different number of arguments is a different thing, and `Unit()` is `Unit`.
+- Names are compared byte for byte.
