@@ -1,0 +1,78 @@
+// What a provider is wanted for: a tree of names, such as Show(List(Int)).
+
+import sha256
+import ./names
+
+// The most of one request that a message shows, in bytes.
+const summary_size = 200
+
+pub type Fingerprint = [u8; 32]
+
+// A request shares its arguments with every other request that was built from them. A rule that
+// uses a variable twice can double a request at each step, so one that takes a few kilobytes may
+// be far too large to walk. That's why each one remembers its depth and its fingerprint.
+pub type Request {
+  pub readonly name: Text,
+  pub readonly arguments: Frozen<List<Request>>,
+  // How many levels it has. A name with no arguments has one.
+  pub readonly depth: Int,
+  hash: Fingerprint,
+}
+
+Request is Equal {
+  fn equals(self, other: Request) -> Bool { @hash == other.hash }
+}
+
+Request is Shown {
+  fn text(self) -> Text { @written_past(none) }
+}
+
+pub fn Request.new(take name: Text, take arguments: List<Request> = []) -> Request {
+  claim result.name == name and identical(result.arguments.value, arguments)
+
+  depth = 1 + (arguments.map(argument => argument.depth).max() else 0)
+  hash = fingerprint_of(name, arguments)
+  Request { name, arguments: Frozen.of(arguments), depth, hash }
+}
+
+// A SHA-256 hash of the whole tree. Use it where you need a request as a Map's key.
+pub fn Request.fingerprint(self) -> Fingerprint { @hash }
+
+fn fingerprint_of(name: Str, arguments: [Request]) -> Fingerprint {
+  var hash = sha256.Sha256.new()
+
+  // The size says where the name ends, so that no name can pass for an argument's fingerprint.
+  hash.add(u64(name.size).be_bytes())
+  hash.add(name)
+  for argument in arguments { hash.add(argument.hash) }
+  hash.digest()
+}
+
+// Returns the request's text, cut short with "…" if it's long. It's quick for any request.
+pub fn Request.summary(self) -> Text {
+  text = @written_past(summary_size)
+  if text.size <= summary_size { text } else { "{text.first_bytes(summary_size)}…" }
+}
+
+// A request whose name has been written, and how many of its arguments have been.
+type Unclosed { arguments: Frozen<List<Request>>, written: Size = 0 }
+
+// Writes the request, but stops once the text is longer than `enough`. It doesn't recurse, since
+// nothing limits a request's depth.
+fn Request.written_past(self, enough: Size?) -> Text {
+  var text = names.written(@name)
+  var unclosed: List<Unclosed> = [Unclosed { arguments: @arguments }]
+  while unclosed.pop() is some(Unclosed { arguments, written }) {
+    if enough is some(size) and text.size > size { break }
+    if arguments.get(written) is some(next) {
+      text.add(if written == 0 { "(" } else { ", " })
+      text.add(names.written(next.name))
+      unclosed.push(Unclosed { arguments, written: written + 1 })
+      unclosed.push(Unclosed { arguments: next.arguments })
+    } else if written > 0 {
+      text.add(")")
+    }
+  }
+
+  text
+}
