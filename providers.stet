@@ -2,7 +2,11 @@
 
 pub module
 
+import ./core/pattern
 import ./core/request
+import ./core/syntax
 
 pub type Request = request.Request
 pub type Fingerprint = request.Fingerprint
+pub type Pattern = pattern.Pattern
+pub type SyntaxError = syntax.SyntaxError

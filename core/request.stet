@@ -2,6 +2,7 @@
 
 import sha256
 import ./names
+import ./syntax
 
 // The most of one request that a message shows, in bytes.
 const summary_size = 200
@@ -33,6 +34,11 @@ pub fn Request.new(take name: Text, take arguments: List<Request> = []) -> Reque
   depth = 1 + (arguments.map(argument => argument.depth).max() else 0)
   hash = fingerprint_of(name, arguments)
   Request { name, arguments: Frozen.of(arguments), depth, hash }
+}
+
+// Reads a request, such as "Show(Pair(Text, Int))".
+pub fn Request.parse(source: Str) -> Request fails syntax.SyntaxError {
+  syntax.parse_request(source)
 }
 
 // A SHA-256 hash of the whole tree. Use it where you need a request as a Map's key.

@@ -1,0 +1,27 @@
+// The trees with variables that rules are written in, such as Show(List(?item)).
+
+import ./names
+import ./syntax
+
+// The most levels that a pattern, or a request that's read from text, can have. Those are walked by
+// recursion, so this keeps them well inside the stack.
+pub const max_nesting = 1_000
+
+pub type Pattern = variable(Text) | node(Text, List<Pattern>)
+
+Pattern is Shown {
+  fn text(self) -> Text {
+    match self {
+      :variable(name) => "?{names.written(name)}"
+      :node(name, []) => names.written(name)
+      :node(name, arguments) => {
+        "{names.written(name)}({arguments.map(argument => "{argument}").join(", ")})"
+      }
+    }
+  }
+}
+
+// Reads a pattern, such as "Show(Pair(?first, Int))".
+pub fn Pattern.parse(source: Str) -> Pattern fails syntax.SyntaxError {
+  syntax.parse_pattern(source)
+}

@@ -1,0 +1,83 @@
+// Reads patterns and requests from text.
+//
+//   tree = "?" name | name [ "(" [ tree { "," tree } ] ")" ]
+//   name = letters, digits, "_" and ".", or any JSON string
+
+import json
+import scan
+import ./names
+import ./pattern { Pattern, max_nesting }
+import ./request { Request }
+
+// `offset` is where in `source` the trouble is, in bytes.
+pub data SyntaxError { source: Text, offset: Size, message: Text }
+
+SyntaxError is Shown {
+  fn text(self) -> Text { "{@message} at byte {@offset} of {json.quote(@source)}" }
+}
+
+pub fn parse_pattern(source: Str) -> Pattern { parse(source, allows_variables: true) }
+
+pub fn parse_request(source: Str) -> Request { to_request(parse(source, allows_variables: false)) }
+
+fn to_request(pattern: Pattern) -> Request {
+  :node(name, arguments) = pattern else panic("the parser refuses a variable in a request")
+  Request(name, arguments.map(to_request))
+}
+
+fn parse(source: Str, allows_variables: Bool) -> Pattern {
+  var input = scan.new(source)
+  {
+    pattern = read_tree(edit input, allows_variables)
+    input.expect_end()
+    pattern
+  } catch failure {
+    (offset, message) = match failure {
+      scan.ParseError(error) => (error.offset, error.message)
+      TooDeep(_) => (input.offset(), "nested more than {max_nesting} levels deep")
+    }
+
+    fail SyntaxError { source, offset, message }
+  }
+}
+
+fn read_tree(edit input: scan.Scanner, allows_variables: Bool) -> Pattern {
+  max_depth max_nesting
+  claim input.remaining() <= (old input).remaining()
+
+  if input.skip_to_token() == '?' and not allows_variables {
+    fail input.error("a request can't have a variable")
+  }
+
+  if input.eat("?") { return :variable(read_name(edit input)) }
+
+  name = read_name(edit input)
+  var arguments = List<Pattern>()
+  if input.eat_token("(") and not input.eat_token(")") {
+    arguments.push(read_tree(edit input, allows_variables))
+    while input.eat_token(",") { arguments.push(read_tree(edit input, allows_variables)) }
+    if not input.eat_token(")") {
+      fail input.error("expected a comma or a closing parenthesis")
+    }
+  }
+
+  :node(name, arguments)
+}
+
+fn read_name(edit input: scan.Scanner) -> Text {
+  claim input.remaining() <= (old input).remaining()
+
+  start = input.offset()
+  if input.eat("\"") {
+    while input.next() is some(character) and character != '"' {
+      if character == '\\' { _ = input.next() }
+    }
+
+    return json.unquote(input.text_since(start))
+      else fail input.error_at(start, "a quoted name has to be a JSON string")
+  }
+
+  name = input.eat_chars_while(names.is_plain)
+  if name.is_empty() { fail input.error("expected a name") }
+  name
+}
