@@ -1,0 +1,25 @@
+// Every small pattern and request over a few names, for tests that try them all.
+
+import ./pattern { Pattern }
+import ./request { Request }
+
+// The trees of at most `levels` levels that can be made from the leaves by L(_) and P(_, _).
+fn trees(leaves: [Str], levels: Int) -> List<Text> {
+  var all: List<Text> = leaves.map(leaf => "{leaf}")
+  if levels == 1 { return all }
+  smaller = trees(leaves, levels - 1)
+  for first in smaller {
+    all.push("L({first})")
+    for second in smaller { all.push("P({first}, {second})") }
+  }
+
+  all
+}
+
+pub fn patterns(levels: Int) -> List<Pattern> {
+  trees(["A", "?x", "?y"], levels).map(text => Pattern.parse(text))
+}
+
+pub fn requests(levels: Int) -> List<Request> {
+  trees(["A", "B"], levels).map(text => Request.parse(text))
+}
