@@ -2,11 +2,22 @@
 
 pub module
 
+import ./core/matching
 import ./core/pattern
+import ./core/registry
 import ./core/request
+import ./core/rule
 import ./core/syntax
 
 pub type Request = request.Request
 pub type Fingerprint = request.Fingerprint
 pub type Pattern = pattern.Pattern
 pub type SyntaxError = syntax.SyntaxError
+
+pub type Rule<Provider: Owned> = rule.Rule<Provider>
+pub type InvalidRule = rule.InvalidRule
+
+pub type Registry<Provider: Owned> = registry.Registry<Provider>
+pub type Overlap = registry.Overlap
+pub type Choice<Provider: Owned> = registry.Choice<Provider>
+pub type Bindings = matching.Bindings

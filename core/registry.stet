@@ -1,0 +1,52 @@
+// A set of rules in which every request has at most one best match.
+
+import ./matching { Bindings, bindings_for, covers }
+import ./overlap { common_request }
+import ./pattern { Pattern }
+import ./request { Request }
+import ./rule { Rule }
+
+// Of any two heads that match one request, one is strictly more specific.
+pub type Registry<Provider: Owned> { pub readonly rules: List<Frozen<Rule<Provider>>> }
+
+// Both heads match `example`, in which "_" stands for anything, and neither is the better choice.
+pub data Overlap { existing: Pattern, added: Pattern, example: Request }
+
+Overlap is Shown {
+  fn text(self) -> Text {
+    "{@added} overlaps {@existing}: both match {@example.summary()}, and neither is more specific"
+  }
+}
+
+// A rule whose head matches a request, and what its variables stand for there.
+pub data Choice<Provider: Owned> { rule: Frozen<Rule<Provider>>, bindings: Bindings }
+
+pub fn Registry.new() -> Registry<Provider> { Registry { rules: [] } }
+
+// Adds a rule. If it's refused, the registry is left as it was.
+pub fn Registry.add(edit self, take rule: Rule<Provider>) fails Overlap {
+  for existing in @rules {
+    if ambiguous_request(existing.head, rule.head) is some(example) {
+      fail Overlap { existing: existing.head, added: rule.head, example }
+    }
+  }
+
+  @rules.push(Frozen.of(rule))
+}
+
+// Returns a request that both heads match, unless one of them is strictly more specific.
+fn ambiguous_request(first: Pattern, second: Pattern) -> Request? {
+  if covers(first, second) != covers(second, first) { none } else { common_request(first, second) }
+}
+
+// Returns the most specific rule whose head matches the request, without looking at its premises.
+pub fn Registry.choose(self, request: Request) -> Choice<Provider>? {
+  var best: Choice<Provider>? = none
+  for rule in @rules {
+    bindings = bindings_for(rule.head, request) else continue
+    if best is some(rival) and not covers(rival.rule.head, rule.head) { continue }
+    best = Choice { rule, bindings }
+  }
+
+  best
+}

@@ -1,0 +1,60 @@
+import ./small_world
+
+fn registry_of(heads: [Str]) -> Registry<Text> {
+  var registry = Registry<Text>.new()
+  for head in heads { registry.add(Rule<Text>.parse(head, head)) }
+  registry
+}
+
+fn Registry.chosen(self, request: Str) -> Text? {
+  "{(try @choose(Request.parse(request))).rule.head}"
+}
+
+test "the most specific head wins, in whatever order the rules came" {
+  var heads: List<Str> = ["?any", "P(?a, ?b)", "P(?a, ?a)", "P(Int, Int)"]
+  for at in 1..heads.size { heads.swap(at, each(0..=at)) }
+  registry = registry_of(heads)
+  expect registry.chosen("Int") == "?any"
+  expect registry.chosen("P(Int, Text)") == "P(?a, ?b)"
+  expect registry.chosen("P(Text, Text)") == "P(?a, ?a)"
+  expect registry.chosen("P(Int, Int)") == "P(Int, Int)"
+}
+
+expect registry_of([]).chosen("Int") is none
+expect registry_of(["P(?a, ?a)"]).chosen("P(Int, Text)") is none
+
+test "an overlap is refused with an example, and changes nothing" {
+  var registry = registry_of(["P(Int, ?b)"])
+  var message = ""
+  registry.add(Rule<Text>.parse("", "P(?a, L(?b))")) catch Overlap(overlap) {
+    message = "{overlap}"
+  }
+
+  expect message
+    == "P(?a, L(?b)) overlaps P(Int, ?b): both match P(Int, L(_)), and neither is more specific"
+  expect registry.rules.size == 1 and registry.chosen("P(Text, L(Int))") is none
+}
+
+test "heads that only differ in their variables' names are refused" {
+  expect registry_of(["Int", "Int"]) fails Overlap { .. }
+  expect registry_of(["P(?a, ?b)", "P(?b, ?a)"]) fails Overlap { .. }
+}
+
+test "a third head that covers an overlap doesn't excuse it" {
+  expect registry_of(["P(Int, Int)", "P(Int, ?b)", "P(?a, Int)"]) fails Overlap { .. }
+}
+
+test "two small heads are refused just when they share requests and neither set is the smaller" {
+  requests = small_world.requests(3)
+  patterns = small_world.patterns(2)
+  for first in patterns {
+    for second in patterns {
+      firsts = Set.of(requests.filter(r => bindings_for(first, r) is not none).map(r => "{r}"))
+      seconds = Set.of(requests.filter(r => bindings_for(second, r) is not none).map(r => "{r}"))
+      var is_refused = false
+      _ = registry_of(["{first}", "{second}"]) catch Overlap(_) { is_refused = true }
+      is_nested = firsts != seconds and (firsts.has_all(seconds) or seconds.has_all(firsts))
+      expect is_refused == (firsts.has_any(seconds) and not is_nested)
+    }
+  }
+}

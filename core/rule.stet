@@ -1,0 +1,67 @@
+// A rule says that a provider can meet the requests that match its head, given providers for its
+// premises.
+
+import ./pattern { Pattern, max_nesting }
+import ./syntax { SyntaxError }
+
+// The provider is whatever the user wants to get back, such as a name, a case or a function.
+pub type Rule<Provider: Owned> {
+  pub readonly provider: Provider,
+  pub readonly head: Pattern,
+  pub readonly premises: List<Pattern>,
+  // Whether its premises may lead back to its own request. Its provider then has to be usable
+  // before theirs have been built, as a pointer or a lazy value is.
+  pub readonly permits_cycles: Bool,
+}
+
+// A variable that only a premise has is refused, since nothing would say what it stands for.
+pub type InvalidRule = unbound_variable(Text) | too_deep
+
+InvalidRule is Shown {
+  fn text(self) -> Text {
+    match self {
+      :unbound_variable(name) => "{Pattern.variable(name)} is in a premise but not in the head"
+      :too_deep => "a pattern is nested more than {max_nesting} levels deep"
+    }
+  }
+}
+
+pub fn Rule.new(
+  take provider: Provider,
+  take head: Pattern,
+  take premises: List<Pattern> = [],
+  permits_cycles: Bool = false,
+) -> Rule<Provider> fails InvalidRule {
+  var bound = Set<Text>(), used = Set<Text>()
+  {
+    add_variables(head, edit bound)
+    for premise in premises { add_variables(premise, edit used) }
+  } catch TooDeep(_) {
+    fail InvalidRule.too_deep
+  }
+
+  for name in used {
+    if not bound.has(name) { fail InvalidRule.unbound_variable(name) }
+  }
+
+  Rule { provider, head, premises, permits_cycles }
+}
+
+// Makes a rule from text, as in Rule.parse("list", "Show(List(?item))", ["Show(?item)"]).
+pub fn Rule.parse(
+  take provider: Provider,
+  head: Str,
+  premises: [Str] = [],
+  permits_cycles: Bool = false,
+) -> Rule<Provider> fails SyntaxError | InvalidRule {
+  Rule.new(provider, Pattern.parse(head), premises.map(text => Pattern.parse(text)), permits_cycles)
+}
+
+fn add_variables(pattern: Pattern, edit names: Set<Text>) {
+  max_depth max_nesting
+
+  match pattern {
+    :variable(name) => names.add(name)
+    :node(_, arguments) => for argument in arguments { add_variables(argument, edit names) }
+  }
+}
