@@ -8,6 +8,8 @@ import ./core/registry
 import ./core/request
 import ./core/rule
 import ./core/syntax
+import ./core/tree
+import ./core/unresolved
 
 pub type Request = request.Request
 pub type Fingerprint = request.Fingerprint
@@ -21,3 +23,8 @@ pub type Registry<Provider: Owned> = registry.Registry<Provider>
 pub type Overlap = registry.Overlap
 pub type Choice<Provider: Owned> = registry.Choice<Provider>
 pub type Bindings = matching.Bindings
+
+pub type Tree<Provider: Owned> = tree.Tree<Provider>
+pub type Step<Provider: Owned> = tree.Step<Provider>
+pub type Unresolved = unresolved.Unresolved
+pub type Reason = unresolved.Reason

@@ -5,6 +5,9 @@ import ./overlap { common_request }
 import ./pattern { Pattern }
 import ./request { Request }
 import ./rule { Rule }
+import ./search
+import ./tree { Tree }
+import ./unresolved { Unresolved }
 
 // Of any two heads that match one request, one is strictly more specific.
 pub type Registry<Provider: Owned> { pub readonly rules: List<Frozen<Rule<Provider>>> }
@@ -49,4 +52,10 @@ pub fn Registry.choose(self, request: Request) -> Choice<Provider>? {
   }
 
   best
+}
+
+// Chooses the most specific rule for the request, and then for each of its premises in turn. If a
+// premise can't be met, a less specific rule isn't tried.
+pub fn Registry.resolve(self, request: Request) -> Tree<Provider> fails Unresolved {
+  search.resolve(self, request)
 }

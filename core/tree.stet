@@ -1,0 +1,31 @@
+// The answer to a request: which rule provides it, which provide that rule's premises, and so on.
+
+import ./matching { Bindings }
+import ./request { Request }
+import ./rule { Rule }
+
+pub data Step<Provider: Owned> {
+  request: Request,
+  rule: Frozen<Rule<Provider>>,
+  bindings: Bindings,
+  // For each of the rule's premises, the position of the step that provides it.
+  premises: List<Size>,
+}
+
+// A request has one step, however many others need it. A step comes after its premises, so a loop
+// over the steps can build them all. `root` is the position of the one that was asked for.
+pub type Tree<Provider: Owned> { pub readonly steps: List<Step<Provider>>, pub readonly root: Size }
+
+// Makes a tree of the steps at the positions in `order`, which has each of them once. The first of
+// `steps` is the root.
+pub fn Tree.arranged(steps: [Step<Provider>], order: [u32]) -> Tree<Provider> {
+  var new_positions = List<Size>.filled(steps.size, 0)
+  for new_position, position in order { new_positions[position] = new_position }
+
+  arranged = order.map(position => {
+    step = steps[position]
+    Step { ..step, premises: step.premises.map(premise => new_positions[premise]) }
+  })
+
+  Tree { steps: arranged, root: new_positions[0] }
+}

@@ -1,0 +1,23 @@
+import providers { Registry, Request, Rule, Tree, Unresolved }
+
+// Makes a registry from lines such as "pair: Show(P(?a, ?b)) <- Show(?a); Show(?b)".
+pub fn registry_of(lines: [Str]) -> Registry<Text> {
+  var registry = Registry<Text>.new()
+  for line in lines {
+    (name, rest) = line.cut(':')
+    (head, premises) = (rest else panic("a rule needs a name")).cut_text("<-")
+    registry.add(Rule<Text>.parse(name, head, premises?.split(';').list() else []))
+  }
+
+  registry
+}
+
+// Lists the steps in order, each with the positions of its premises.
+pub fn steps_of(tree: Tree<Text>) -> Text {
+  tree.steps.map(step => "{step.rule.provider}{step.premises}").join(" ")
+}
+
+// The steps for a request, or the message that says why there are none.
+pub fn outcome(registry: Registry<Text>, request: Str) -> Text {
+  steps_of(registry.resolve(Request.parse(request))) catch Unresolved(failure) { "{failure}" }
+}
