@@ -7,6 +7,7 @@ import ./core/pattern
 import ./core/registry
 import ./core/request
 import ./core/rule
+import ./core/search
 import ./core/syntax
 import ./core/tree
 import ./core/unresolved
@@ -24,6 +25,7 @@ pub type Overlap = registry.Overlap
 pub type Choice<Provider: Owned> = registry.Choice<Provider>
 pub type Bindings = matching.Bindings
 
+pub type Limits = search.Limits
 pub type Tree<Provider: Owned> = tree.Tree<Provider>
 pub type Step<Provider: Owned> = tree.Step<Provider>
 pub type Unresolved = unresolved.Unresolved

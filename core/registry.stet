@@ -5,7 +5,7 @@ import ./overlap { common_request }
 import ./pattern { Pattern }
 import ./request { Request }
 import ./rule { Rule }
-import ./search
+import ./search { Limits }
 import ./tree { Tree }
 import ./unresolved { Unresolved }
 
@@ -56,6 +56,7 @@ pub fn Registry.choose(self, request: Request) -> Choice<Provider>? {
 
 // Chooses the most specific rule for the request, and then for each of its premises in turn. If a
 // premise can't be met, a less specific rule isn't tried.
-pub fn Registry.resolve(self, request: Request) -> Tree<Provider> fails Unresolved {
-  search.resolve(self, request)
+pub fn Registry.resolve(self, request: Request, limits: Limits = Limits {}) -> Tree<Provider>
+    fails Unresolved {
+  search.resolve(self, request, limits)
 }

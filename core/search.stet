@@ -8,7 +8,19 @@ import ./request { Fingerprint, Request }
 import ./tree { Step, Tree }
 import ./unresolved { Reason, Unresolved }
 
+// Rules can compute anything, so no test can tell whether a growing request will ever stop. These
+// say when to give up.
+pub data Limits {
+  // How many levels deeper than the first request another may be.
+  max_growth: Size = 1_000,
+  // How many different requests there may be. This stops those that grow too slowly for the other
+  // limit, as a binary counter does.
+  max_requests: Size = 1_000_000,
+}
+
 type Search<Provider: Owned> {
+  limits: Limits,
+  root_depth: Int,
   // In the order that their requests first came up.
   steps: List<Step<Provider>> = [],
   // One for each step.
@@ -23,8 +35,12 @@ type Visit {
   is_open: Bool = true,
 }
 
-pub fn resolve<Provider: Owned>(registry: Registry<Provider>, request: Request) -> Tree<Provider> {
-  var search = Search<Provider> {}
+pub fn resolve<Provider: Owned>(
+  registry: Registry<Provider>,
+  request: Request,
+  limits: Limits,
+) -> Tree<Provider> {
+  var search = Search<Provider> { limits, root_depth: request.depth }
   var current: Size? = search.open(registry, request, none)
   while current is some(position) { current = search.advance(registry, position) }
   search.tree()
@@ -53,12 +69,19 @@ fn Search.advance(edit self, registry: Registry<Provider>, current: Size) -> Siz
 
 // Adds a step for a request that hasn't come up before, and returns its position.
 fn Search.open(edit self, registry: Registry<Provider>, request: Request, parent: Size?) -> Size {
+  if @exceeded_limit(request) is some(reason) { fail @stopped(reason, parent, request) }
   choice = registry.choose(request) else fail @stopped(:missing, parent, request)
   position = @steps.size
   @steps.push(Step { request, rule: choice.rule, bindings: choice.bindings, premises: [] })
   @visits.push(Visit { parent })
   @positions[request.fingerprint()] = position
   position
+}
+
+fn Search.exceeded_limit(self, next: Request) -> Reason? {
+  if next.depth - @root_depth > @limits.max_growth { return :growing(@limits.max_growth) }
+  if @steps.size >= @limits.max_requests { return :too_many(@limits.max_requests) }
+  none
 }
 
 fn Search.stopped(self, reason: Reason, parent: Size?, request: Request) -> Unresolved {

@@ -1,0 +1,55 @@
+import providers { Limits, Registry, Request, Unresolved }
+import ./helpers { registry_of }
+
+fn failure(registry: Registry<Text>, request: Str, limits: Limits = Limits {}) -> Unresolved? {
+  _ = registry.resolve(Request.parse(request), limits) catch Unresolved(found) { return found }
+  none
+}
+
+test "a request that grows forever stops with its chain" {
+  registry = registry_of(["wrap: F(?a) <- F(L(?a))"])
+  found = failure(registry, "F(A)") else panic("it was resolved")
+  expect found.reason == :growing(1_000)
+  expect found.chain.size == 1_002
+
+  early = failure(registry, "F(A)", Limits { max_growth: 7 }) else panic("it was resolved")
+  expect "{early}"
+    == "requests keep growing (max_growth is 7): F(A) -> F(L(A)) -> F(L(L(A))) -> "
+      + "F(L(L(L(A)))) -> F(L(L(L(L(A))))) -> (3 more) -> F(L(L(L(L(L(L(L(L(A)))))))))"
+}
+
+test "a request that doubles at each step stops as quickly, with a short message" {
+  registry = registry_of(["double: F(?a, ?a) <- F(P(?a, ?a), P(?a, ?a))"])
+  found = failure(registry, "F(A, A)") else panic("it was resolved")
+  expect found.reason == :growing(1_000)
+  expect "{found}".size < 1_000
+}
+
+test "a request may grow for a while, up to the limit" {
+  registry = registry_of(["wrap: F(?a) <- F(L(?a))", "stop: F(L(L(L(A))))"])
+  expect failure(registry, "F(A)", Limits { max_growth: 3 }) is none
+  expect failure(registry, "F(A)", Limits { max_growth: 2 })?.reason == :growing(2)
+}
+
+test "a counter that hardly grows is stopped by the number of requests" {
+  // The digits are lowest first. Carry sets aside the ones that it turns to zeros.
+  registry = registry_of([
+    "count: Count(?n) <- Carry(?n, End)",
+    "one: Carry(One(?n), ?zeros) <- Carry(?n, Zero(?zeros))",
+    "zero: Carry(Zero(?n), ?zeros) <- Restore(One(?n), ?zeros)",
+    "end: Carry(End, ?zeros) <- Restore(One(End), ?zeros)",
+    "restore: Restore(?n, Zero(?zeros)) <- Restore(Zero(?n), ?zeros)",
+    "next: Restore(?n, End) <- Count(?n)",
+  ])
+
+  found =
+    failure(registry, "Count(End)", Limits { max_requests: 5_000 }) else panic("it was resolved")
+  expect found.reason == :too_many(5_000) and found.chain.size == 5_001
+}
+
+test "only different requests count toward the limit" {
+  registry = registry_of(["app: App <- Db; Db; Db", "db: Db"])
+  expect failure(registry, "App", Limits { max_requests: 2 }) is none
+  found = failure(registry, "App", Limits { max_requests: 1 }) else panic("it was resolved")
+  expect "{found}" == "too many requests (max_requests is 1): App -> Db"
+}
