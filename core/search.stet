@@ -31,6 +31,8 @@ type Search<Provider: Owned> {
 type Visit {
   // The step that first needed this one.
   parent: Size?,
+  // The last step on the path from the root to this one, inclusive, whose rule permits cycles.
+  last_permit: Size?,
   // Whether the search is still resolving its premises.
   is_open: Bool = true,
 }
@@ -57,7 +59,7 @@ fn Search.advance(edit self, registry: Registry<Provider>, current: Size) -> Siz
 
   request = fill(premise, step.bindings)
   if @positions.get(request.fingerprint()) is some(known) {
-    if @visits[known].is_open { fail @stopped(:circular, current, request) }
+    if @closes_forbidden_cycle(current, known) { fail @stopped(:circular, current, request) }
     @steps[current].premises.push(known)
     return current
   }
@@ -67,16 +69,26 @@ fn Search.advance(edit self, registry: Registry<Provider>, current: Size) -> Siz
   opened
 }
 
+// Whether `known` is on the path to `current`, with no rule between them that permits cycles. The
+// positions along a path only go up.
+fn Search.closes_forbidden_cycle(self, current: Size, known: Size) -> Bool {
+  is_permitted = @visits[current].last_permit is some(permit) and permit >= known
+  @visits[known].is_open and not is_permitted
+}
+
 // Adds a step for a request that hasn't come up before, and returns its position.
 fn Search.open(edit self, registry: Registry<Provider>, request: Request, parent: Size?) -> Size {
   if @exceeded_limit(request) is some(reason) { fail @stopped(reason, parent, request) }
   choice = registry.choose(request) else fail @stopped(:missing, parent, request)
   position = @steps.size
+  last_permit = if choice.rule.permits_cycles { some(position) } else { @last_permit_at(parent) }
   @steps.push(Step { request, rule: choice.rule, bindings: choice.bindings, premises: [] })
-  @visits.push(Visit { parent })
+  @visits.push(Visit { parent, last_permit })
   @positions[request.fingerprint()] = position
   position
 }
+
+fn Search.last_permit_at(self, position: Size?) -> Size? { @visits[try position].last_permit }
 
 fn Search.exceeded_limit(self, next: Request) -> Reason? {
   if next.depth - @root_depth > @limits.max_growth { return :growing(@limits.max_growth) }
@@ -102,7 +114,27 @@ fn Search.path_to(self, last: Size?) -> List<Size> {
   path.reversed()
 }
 
+// Puts the steps in an order that they can be built in.
+//
+// This can still find a forbidden cycle. If A needs Lazy(B) and then B, and B needs A, the search
+// first reaches B by a permitted cycle, and then shares that step without going around again.
 fn Search.tree(self) -> Tree<Provider> {
   needs = Graph.of(@steps, (edit edges, step) => edges.add_all(step.premises))
-  Tree.arranged(@steps, needs.postorder([0]))
+  component_of = needs.strongly_connected_components().labels
+  needs_first = needs.filter_edges((from, edge) => {
+    is_on_cycle = component_of[from] == component_of[edge.target]
+    not (is_on_cycle and @steps[from].rule.permits_cycles)
+  })
+
+  order = needs_first.reverse_toposort() catch graph.Cycle(cycle) { fail @circular(cycle.nodes) }
+  Tree.arranged(@steps, order)
+}
+
+// Reports a cycle by a chain that enters it at its earliest step, since the path to that one can't
+// pass through any of the others.
+fn Search.circular(self, cycle: [u32]) -> Unresolved {
+  entry = cycle.find_min_by(position => position) else panic("a cycle has a step")
+  var path = @path_to(Int(cycle[entry]))
+  for turn in 1..=cycle.size { path.push(cycle[(entry + turn) % cycle.size]) }
+  Unresolved { reason: :circular, chain: path.map(position => @steps[position].request) }
 }

@@ -12,8 +12,11 @@ pub data Step<Provider: Owned> {
   premises: List<Size>,
 }
 
-// A request has one step, however many others need it. A step comes after its premises, so a loop
-// over the steps can build them all. `root` is the position of the one that was asked for.
+// A request has one step, however many others need it. `root` is the position of the one that was
+// asked for.
+//
+// A step comes after its premises, so a loop over the steps can build them all. The one exception
+// is a premise that leads back to its step, if that step's own rule permits cycles.
 pub type Tree<Provider: Owned> { pub readonly steps: List<Step<Provider>>, pub readonly root: Size }
 
 // Makes a tree of the steps at the positions in `order`, which has each of them once. The first of

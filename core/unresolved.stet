@@ -12,7 +12,7 @@ pub data Unresolved { reason: Reason, chain: List<Request> } where not chain.is_
 pub type Reason =
   // No head matches the chain's last request.
   | missing
-  // The chain's last request also comes earlier in it.
+  // The chain's last request also comes earlier in it, and no rule in between permits cycles.
   | circular
   // The chain's last request is deeper than the first by more than this `max_growth`.
   | growing(Size)

@@ -1,12 +1,14 @@
 import providers { Registry, Request, Rule, Tree, Unresolved }
 
-// Makes a registry from lines such as "pair: Show(P(?a, ?b)) <- Show(?a); Show(?b)".
+// Makes a registry from lines such as "pair: Show(P(?a, ?b)) <- Show(?a); Show(?b)". A rule
+// permits cycles if its name ends with "*".
 pub fn registry_of(lines: [Str]) -> Registry<Text> {
   var registry = Registry<Text>.new()
   for line in lines {
     (name, rest) = line.cut(':')
     (head, premises) = (rest else panic("a rule needs a name")).cut_text("<-")
-    registry.add(Rule<Text>.parse(name, head, premises?.split(';').list() else []))
+    texts = premises?.split(';').list() else []
+    registry.add(Rule<Text>.parse(name, head, texts, permits_cycles: name.ends_with("*")))
   }
 
   registry

@@ -53,3 +53,8 @@ test "only different requests count toward the limit" {
   found = failure(registry, "App", Limits { max_requests: 1 }) else panic("it was resolved")
   expect "{found}" == "too many requests (max_requests is 1): App -> Db"
 }
+
+test "permitting cycles doesn't permit growth" {
+  registry = registry_of(["wrap*: F(?a) <- F(L(?a))"])
+  expect failure(registry, "F(A)")?.reason == :growing(1_000)
+}
