@@ -1,0 +1,189 @@
+// Compares the package with a slow, plain reading of the spec, on random registries. The model has
+// its own trees, tries every rule, shares no work and follows every path.
+
+import providers { Limits, Overlap, Registry, Request, Rule, Tree, Unresolved }
+import random { Rng }
+
+// A name that starts with "?" is a variable.
+data Term { name: Text, arguments: List<Term> = [] }
+
+Term is Shown {
+  fn text(self) -> Text {
+    if @arguments.is_empty() { return @name }
+    "{@name}({@arguments.map(argument => "{argument}").join(", ")})"
+  }
+}
+
+data PlainRule { head: Term, premises: List<Term>, permits_cycles: Bool }
+
+fn Term.depth(self) -> Int {
+  1 + (@arguments.map(argument => argument.depth()).max() else 0)
+}
+
+// What's in the term at each place where the pattern has a variable, if they agree elsewhere.
+fn places(pattern: Term, term: Term) -> List<(Text, Term)>? {
+  if pattern.name.starts_with("?") { return [(pattern.name, term)] }
+  if pattern.name != term.name or pattern.arguments.size != term.arguments.size { return none }
+  var found = List<(Text, Term)>()
+  for at, argument in pattern.arguments { found += try places(argument, term.arguments[at]) }
+  found
+}
+
+fn matches(pattern: Term, term: Term) -> Bool {
+  found = places(pattern, term) else return false
+  found.all(a => found.all(b => a.0 != b.0 or a.1 == b.1))
+}
+
+fn filled(pattern: Term, values: [(Text, Term)]) -> Term {
+  if values.first_where(value => value.0 == pattern.name) is some(value) { return value.1 }
+  Term { name: pattern.name, arguments: pattern.arguments.map(part => filled(part, values)) }
+}
+
+// The position of the matching rule whose head is a special case of all the others that match.
+fn best(rules: [PlainRule], term: Term) -> Int? {
+  heads = rules.map(rule => rule.head).filter(head => matches(head, term))
+  winners = heads.filter(head => heads.all(other => matches(other, head)))
+  if winners.size != min(heads.size, 1) { panic("{term} is ambiguous among {heads}") }
+  winner = try winners.first()
+  rules.find_where(rule => rule.head == winner)
+}
+
+fn needs(rules: [PlainRule], term: Term) -> List<Term> {
+  rule = rules[best(rules, term) else return []]
+  rule.premises.map(premise => filled(premise, places(rule.head, term) else []))
+}
+
+fn permits(rules: [PlainRule], term: Term) -> Bool {
+  best(rules, term) is some(at) and rules[at].permits_cycles
+}
+
+const max_growth = 2
+
+// What's wrong with the last request of a chain, if anything.
+fn trouble(rules: [PlainRule], chain: [Term]) -> Text? {
+  last = chain[chain.size - 1]
+  if chain[..chain.size - 1].find(last) is some(start) {
+    return if chain[start..].any(term => permits(rules, term)) { none } else { "circular" }
+  }
+
+  if last.depth() > chain[0].depth() + max_growth { return "growing({max_growth})" }
+  if best(rules, last) is none { "missing" } else { none }
+}
+
+// The first chain that starts with this one and ends in trouble.
+fn first_bad_chain(rules: [PlainRule], chain: List<Term>) -> List<Term>? {
+  if trouble(rules, chain) is not none { return chain }
+  last = chain[chain.size - 1]
+  if chain[..chain.size - 1].has(last) { return none }
+  for premise in needs(rules, last) {
+    if first_bad_chain(rules, chain + [premise]) is some(bad) { return bad }
+  }
+
+  none
+}
+
+fn term_for(request: Request) -> Term {
+  Term { name: request.name, arguments: request.arguments.map(term_for) }
+}
+
+fn check_tree(rules: [PlainRule], root: Term, tree: Tree<Int>) {
+  terms = tree.steps.map(step => term_for(step.request))
+  expect terms[tree.root] == root
+  for at, step in tree.steps {
+    expect terms.find(terms[at]) == at
+    expect at == tree.root or tree.steps.any(other => other.premises.has(at))
+    expect best(rules, terms[at]) == step.rule.provider
+    expect step.premises.map(premise => terms[premise]) == needs(rules, terms[at])
+    expect step.premises.all(premise => premise < at) or permits(rules, terms[at])
+
+    values = step.bindings.map((name, request) => ("?{name}", term_for(request)))
+    expect filled(rules[step.rule.provider].head, values) == terms[at]
+  }
+}
+
+fn check_chain(rules: [PlainRule], expected: [Term], failure: Unresolved) {
+  chain = failure.chain.map(term_for)
+  expect chain[0] == expected[0] and trouble(rules, chain) == "{failure.reason}"
+  for at in 1..chain.size {
+    expect needs(rules, chain[at - 1]).has(chain[at]) and chain.find(chain[at - 1]) == at - 1
+  }
+
+  // A forbidden cycle that a permitted one hides is found last, so other trouble may come first.
+  is_hidden = trouble(rules, expected) == "circular" and rules.any(rule => rule.permits_cycles)
+  expect chain == expected or is_hidden
+}
+
+// Resolves a request both ways, and returns how it ended.
+fn compare(rules: [PlainRule], registry: Registry<Int>, root: Term) -> Text {
+  expected = first_bad_chain(rules, [root])
+  tree = registry.resolve(Request.parse("{root}"), Limits {
+    max_growth,
+  }) catch Unresolved(failure) {
+    check_chain(rules, expected else panic("{root} has a tree, but: {failure}"), failure)
+    return "{failure.reason}"
+  }
+
+  expect expected is none
+  check_tree(rules, root, tree)
+  if tree.outline().contains("(cycle)") { "permitted" } else { "tree" }
+}
+
+fn real_rule(provider: Int, rule: PlainRule) -> Rule<Int> {
+  premises = rule.premises.map(premise => "{premise}")
+  Rule.parse(provider, "{rule.head}", premises.map(text => text[..]), rule.permits_cycles)
+}
+
+fn random_term(edit rng: Rng, levels: Int, leaves: [Text]) -> Term {
+  count = if levels == 1 { 0 } else { rng.below(3) }
+  if count == 0 { return Term { name: leaves[rng.below(leaves.size)] } }
+  Term {
+    name: "F",
+    arguments: List.filled_by(count, _ => random_term(edit rng, levels - 1, leaves)),
+  }
+}
+
+fn random_rule(edit rng: Rng) -> PlainRule {
+  head = random_term(edit rng, 3, ["A", "B", "?x", "?y"])
+  var leaves: List<Text> = ["A", "B"]
+  for variable in ["?x", "?y"] {
+    if "{head}".contains(variable) { leaves.push(variable) }
+  }
+
+  premises = List.filled_by(rng.below(3), _ => random_term(edit rng, 2, leaves))
+  PlainRule { head, premises, permits_cycles: rng.below(4) == 0 }
+}
+
+test "random registries agree with the model" {
+  var rng = random.new(1), endings = Map<Text, Int>()
+  for _ in 0..1_000 {
+    var registry = Registry<Int>.new(), rules = List<PlainRule>()
+    for _ in 0..12 {
+      rule = random_rule(edit rng)
+      registry.add(real_rule(rules.size, rule)) catch Overlap(_) { continue }
+      rules.push(rule)
+    }
+
+    for _ in 0..5 {
+      endings.increment(compare(rules, registry, random_term(edit rng, 3, ["A", "B"])))
+    }
+  }
+
+  // The comparison would show little if some ending were rare.
+  expect endings.size == 5 and endings.all((_, count) => count >= 50)
+}
+
+test "every graph of three requests, with every choice of permits, agrees with the model" {
+  lists: List<Str> = ["", "A", "B", "C", "AB", "BA", "AC", "CA", "BC", "CB"]
+  for code in 0..8_000 {
+    var registry = Registry<Int>.new(), rules = List<PlainRule>(), rest = code
+    for name in ["A", "B", "C"] {
+      premises = lists[rest % 10].char_list().map(letter => Term { name: "{letter}" })
+      rule = PlainRule { head: Term { name }, premises, permits_cycles: rest % 20 >= 10 }
+      registry.add(real_rule(rules.size, rule))
+      rules.push(rule)
+      rest /= 20
+    }
+
+    _ = compare(rules, registry, Term { name: "A" })
+  }
+}
