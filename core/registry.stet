@@ -1,5 +1,6 @@
 // A set of rules in which every request has at most one best match.
 
+import ./head_index { HeadIndex }
 import ./matching { Bindings, bindings_for, covers }
 import ./overlap { common_request }
 import ./pattern { Pattern }
@@ -10,7 +11,11 @@ import ./tree { Tree }
 import ./unresolved { Unresolved }
 
 // Of any two heads that match one request, one is strictly more specific.
-pub type Registry<Provider: Owned> { pub readonly rules: List<Frozen<Rule<Provider>>> }
+pub type Registry<Provider: Owned> {
+  pub readonly rules: List<Frozen<Rule<Provider>>>,
+  // Its ids are positions in `rules`.
+  heads: HeadIndex,
+}
 
 // Both heads match `example`, in which "_" stands for anything, and neither is the better choice.
 pub data Overlap { existing: Pattern, added: Pattern, example: Request }
@@ -24,16 +29,18 @@ Overlap is Shown {
 // A rule whose head matches a request, and what its variables stand for there.
 pub data Choice<Provider: Owned> { rule: Frozen<Rule<Provider>>, bindings: Bindings }
 
-pub fn Registry.new() -> Registry<Provider> { Registry { rules: [] } }
+pub fn Registry.new() -> Registry<Provider> { Registry { rules: [], heads: HeadIndex() } }
 
 // Adds a rule. If it's refused, the registry is left as it was.
 pub fn Registry.add(edit self, take rule: Rule<Provider>) fails Overlap {
-  for existing in @rules {
+  for position in @heads.may_overlap(rule.head) {
+    existing = @rules[position]
     if ambiguous_request(existing.head, rule.head) is some(example) {
       fail Overlap { existing: existing.head, added: rule.head, example }
     }
   }
 
+  @heads.add(rule.head, @rules.size)
   @rules.push(Frozen.of(rule))
 }
 
@@ -45,7 +52,8 @@ fn ambiguous_request(first: Pattern, second: Pattern) -> Request? {
 // Returns the most specific rule whose head matches the request, without looking at its premises.
 pub fn Registry.choose(self, request: Request) -> Choice<Provider>? {
   var best: Choice<Provider>? = none
-  for rule in @rules {
+  for position in @heads.may_match(request) {
+    rule = @rules[position]
     bindings = bindings_for(rule.head, request) else continue
     if best is some(rival) and not covers(rival.rule.head, rule.head) { continue }
     best = Choice { rule, bindings }

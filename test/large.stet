@@ -1,0 +1,56 @@
+// Runs the built package on large inputs, and logs how long each takes.
+
+import providers { Registry, Request, Rule, Unresolved }
+
+fn check(is_right: Bool, what: Str) {
+  if not is_right { panic("wrong answer: {what}") }
+}
+
+fn timed<E>(what: Str, work: fn() -> Bool fails E) {
+  start = Clock.monotonic()
+  check(work(), what)
+  Log.line("{what}: {(Clock.monotonic() - start).ms()} ms")
+}
+
+// Each service needs the two before it.
+fn many_rules(count: Size) -> Bool {
+  var registry = Registry<Int>.new()
+  registry.add(Rule.parse(-1, "Make(?scope, ?service)"))
+  for n in 2..=count {
+    registry.add(Rule.parse(n, "Make(?scope, S{n})", [
+      "Make(?scope, S{n - 1})",
+      "Make(?scope, S{n - 2})",
+    ]))
+  }
+
+  registry.resolve(Request.parse("Make(App, S{count})")).steps.size == count + 1
+}
+
+fn long_chain(length: Size) -> Bool {
+  var registry = Registry<Text>.new()
+  registry.add(Rule<Text>.parse("int", "Show(Int)"))
+  registry.add(Rule<Text>.parse("list", "Show(List(?item))", ["Show(?item)"]))
+  var lists = Request("Int")
+  for _ in 1..length { lists = Request("List", [lists]) }
+  registry.resolve(Request("Show", [lists])).steps.size == length
+}
+
+// This would take 2^40 different requests.
+fn runaway() -> Bool {
+  var registry = Registry<Text>.new()
+  registry.add(Rule<Text>.parse("leaf", "Split(Z, ?path)"))
+  halves: List<Str> = ["Split(?n, Left(?path))", "Split(?n, Right(?path))"]
+  registry.add(Rule<Text>.parse("split", "Split(S(?n), ?path)", halves))
+  request = Request.parse("Split({"S(".repeat(40)}Z{")".repeat(40)}, Top)")
+  _ = registry.resolve(request) catch Unresolved(failure) {
+    return failure.reason == :too_many(1_000_000)
+  }
+
+  false
+}
+
+fn main() {
+  timed("100,000 rules", () => many_rules(100_000))
+  timed("a chain of a million requests", () => long_chain(1_000_000))
+  timed("a search that reaches max_requests", runaway)
+}
