@@ -45,6 +45,8 @@ fn HeadIndex.find_matches(self, branch: Size, edit unread: List<Request>, edit f
   Branch { heads, next } = @branches[branch]
   found.extend(heads)
   part = unread.pop() else return
+
+  // allow(may-not-terminate): each call goes down the trie, which has at most max_symbols levels.
   if next.get(:variable) is some(child) { @find_matches(child, edit unread, edit found) }
   if next.get(:named(part.name, part.arguments.size)) is some(child) {
     size_before = unread.size
@@ -75,6 +77,7 @@ fn HeadIndex.find_overlaps(
   if skips > 0 {
     found.extend(heads)
     for symbol, child in next {
+      // allow(may-not-terminate): at least every other call goes down the trie.
       @find_overlaps(child, unread, skips - 1 + symbol.argument_count(), edit found)
     }
   } else if unread is [:variable, ..] {

@@ -6,14 +6,39 @@ import ./request { Request }
 // What each variable of a rule stands for.
 pub type Bindings = Map<Text, Request>
 
+// Whether the pattern is the request, if each variable is read as the one thing it's bound to.
+pub spec fn fits(pattern: Pattern, bindings: Bindings, request: Request) -> Bool {
+  match pattern {
+    :variable(name) => bindings.get(name) is some(value) and value == request
+    :node(name, arguments) => {
+      name == request.name
+        and arguments.size == request.arguments.size
+        and every at, argument in arguments { fits(argument, bindings, request.arguments[at]) }
+    }
+  }
+}
+
 // Returns what the variables have to stand for to make the pattern into the request, or none if
 // nothing would.
 pub fn bindings_for(pattern: Pattern, request: Request) -> Bindings? {
+  claim if result is some(found) { fits(pattern, found, request) }
+  claim if result is none {
+    every other: Bindings { not fits(pattern, other, request) }
+  }
+
   var bindings = Bindings()
   if bind(pattern, request, edit bindings) { bindings } else { none }
 }
 
 fn bind(pattern: Pattern, request: Request, edit bindings: Bindings) -> Bool {
+  claim extends(bindings, old bindings)
+  claim if result { fits(pattern, bindings, request) }
+  claim every other: Bindings {
+    if extends(other, old bindings) and fits(pattern, other, request) {
+      result and extends(other, bindings)
+    }
+  }
+
   match pattern {
     :variable(name) => {
       if bindings.get(name) is some(earlier) { return earlier == request }
@@ -22,6 +47,14 @@ fn bind(pattern: Pattern, request: Request, edit bindings: Bindings) -> Bool {
     :node(name, arguments) => {
       if name != request.name or arguments.size != request.arguments.size { return false }
       for at, argument in arguments {
+        invariant extends(bindings, old bindings)
+        invariant every done in 0..at { fits(arguments[done], bindings, request.arguments[done]) }
+        invariant every other: Bindings {
+          if extends(other, old bindings) and fits(pattern, other, request) {
+            extends(other, bindings)
+          }
+        }
+
         if not bind(argument, request.arguments[at], edit bindings) { return false }
       }
     }
@@ -30,8 +63,31 @@ fn bind(pattern: Pattern, request: Request, edit bindings: Bindings) -> Bool {
   true
 }
 
+spec fn extends(larger: Bindings, smaller: Bindings) -> Bool {
+  every name, value in smaller { larger.get(name) is some(same) and same == value }
+}
+
+proof fn still_fits(pattern: Pattern, smaller: Bindings, larger: Bindings, request: Request) {
+  about fits(pattern, smaller, request), extends(larger, smaller)
+  claim if extends(larger, smaller) and fits(pattern, smaller, request) {
+    fits(pattern, larger, request)
+  }
+
+  if pattern is :node(_, arguments) and arguments.size == request.arguments.size {
+    prove every at, argument in arguments {
+      if extends(larger, smaller) and fits(argument, smaller, request.arguments[at]) {
+        fits(argument, larger, request.arguments[at])
+      }
+    } by {
+      still_fits(argument, smaller, larger, request.arguments[at])
+    }
+  }
+}
+
 // Replaces each variable with what it stands for. They all have to be bound.
 pub fn fill(pattern: Pattern, bindings: Bindings) -> Request {
+  claim fits(pattern, bindings, result)
+
   match pattern {
     :variable(name) => bindings.get(name) else panic("a rule's head binds all of its variables")
     :node(name, arguments) => Request(name, arguments.map(argument => fill(argument, bindings)))

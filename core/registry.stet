@@ -1,7 +1,7 @@
 // A set of rules in which every request has at most one best match.
 
 import ./head_index { HeadIndex }
-import ./matching { Bindings, bindings_for, covers }
+import ./matching { Bindings, bindings_for, covers, fits }
 import ./overlap { common_request }
 import ./pattern { Pattern }
 import ./request { Request }
@@ -33,6 +33,8 @@ pub fn Registry.new() -> Registry<Provider> { Registry { rules: [], heads: HeadI
 
 // Adds a rule. If it's refused, the registry is left as it was.
 pub fn Registry.add(edit self, take rule: Rule<Provider>) fails Overlap {
+  claim if fails { identical(self, old self) }
+
   for position in @heads.may_overlap(rule.head) {
     existing = @rules[position]
     if ambiguous_request(existing.head, rule.head) is some(example) {
@@ -51,6 +53,11 @@ fn ambiguous_request(first: Pattern, second: Pattern) -> Request? {
 
 // Returns the most specific rule whose head matches the request, without looking at its premises.
 pub fn Registry.choose(self, request: Request) -> Choice<Provider>? {
+  claim if result is some(choice) {
+    fits(choice.rule.head, choice.bindings, request)
+      and any rule in @rules { identical(rule, choice.rule) }
+  }
+
   var best: Choice<Provider>? = none
   for position in @heads.may_match(request) {
     rule = @rules[position]

@@ -22,6 +22,7 @@ fn show(tree: Tree<Formatter>, position: Size, value: Value) -> Text {
   step = tree.steps[position]
   match (step.rule.provider, value) {
     (:integer, :number(number)) => "{number}"
+    // allow(may-not-terminate): each trip around a cycle of steps goes into a part of the value.
     (:list, :parts(items)) => "[{items.map(item => show(tree, step.premises[0], item)).join(", ")}]"
     (:pair, :parts([first, second])) => {
       "({show(tree, step.premises[0], first)}, {show(tree, step.premises[1], second)})"
