@@ -5,7 +5,7 @@ import graph { Graph }
 import ./matching { fill }
 import ./registry { Registry }
 import ./request { Fingerprint, Request }
-import ./tree { Step, Tree }
+import ./tree { Step, Tree, arrange, asks_for }
 import ./unresolved { Reason, Unresolved }
 
 // Rules can compute anything, so no test can tell whether a growing request will ever stop. These
@@ -37,20 +37,56 @@ type Visit {
   is_open: Bool = true,
 }
 
+// Every step follows its rule so far, and is complete once it's closed. The open steps are just
+// `current` and its ancestors.
+spec fn Search.is_sound(self, current: Size?) -> Bool {
+  @visits.size == @steps.size
+    and (every step in @steps { step.follows_its_rule(@steps) })
+    and (every at, visit in @visits { visit.is_open or @steps[at].is_complete() })
+    and (every key, at in @positions {
+      at < @steps.size and @steps[at].request.fingerprint() == key
+    })
+    and is_last_open(@visits, current, @visits.size)
+    and every at, visit in @visits {
+      if visit.is_open { is_last_open(@visits, visit.parent, at) }
+    }
+}
+
+// Whether `last` is the last open step before `end`, or is none and there isn't one.
+spec fn is_last_open(visits: [Visit], last: Size?, end: Int) -> Bool {
+  end <= visits.size
+    and (if last is some(at) { at < end and visits[at].is_open })
+    and every other in 0..end {
+      if visits[other].is_open { last is some(at) and other <= at }
+    }
+}
+
 pub fn resolve<Provider: Owned>(
   registry: Registry<Provider>,
   request: Request,
   limits: Limits,
 ) -> Tree<Provider> {
+  claim if succeeds { result.steps[result.root].request == request }
+
   var search = Search<Provider> { limits, root_depth: request.depth }
   var current: Size? = search.open(registry, request, none)
-  while current is some(position) { current = search.advance(registry, position) }
+  while current is some(position) {
+    invariant search.is_sound(current) and search.steps.size > 0
+    invariant search.steps[0].request == request
+
+    current = search.advance(registry, position)
+  }
+
   search.tree()
 }
 
 // Takes up a step's next premise, or closes the step if it has no more. Returns the step to work on
 // next, if any.
 fn Search.advance(edit self, registry: Registry<Provider>, current: Size) -> Size? {
+  proved require @is_sound(current)
+  claim if succeeds { @is_sound(result) }
+  claim @steps.size > 0 and @steps[0].request == old @steps[0].request
+
   step = @steps[current]
   premise = step.rule.premises.get(step.premises.size) else {
     @visits[current].is_open = false
@@ -58,6 +94,7 @@ fn Search.advance(edit self, registry: Registry<Provider>, current: Size) -> Siz
   }
 
   request = fill(premise, step.bindings)
+  prove asks_for(premise, step.bindings, request)
   if @positions.get(request.fingerprint()) is some(known) {
     if @closes_forbidden_cycle(current, known) { fail @stopped(:circular, current, request) }
     @steps[current].premises.push(known)
@@ -119,6 +156,9 @@ fn Search.path_to(self, last: Size?) -> List<Size> {
 // This can still find a forbidden cycle. If A needs Lazy(B) and then B, and B needs A, the search
 // first reaches B by a permitted cycle, and then shares that step without going around again.
 fn Search.tree(self) -> Tree<Provider> {
+  proved require @is_sound(none) and @steps.size > 0
+  claim if succeeds { result.steps[result.root].request == @steps[0].request }
+
   needs = Graph.of(@steps, (edit edges, step) => edges.add_all(step.premises))
   component_of = needs.strongly_connected_components().labels
   needs_first = needs.filter_edges((from, edge) => {
@@ -127,7 +167,7 @@ fn Search.tree(self) -> Tree<Provider> {
   })
 
   order = needs_first.reverse_toposort() catch graph.Cycle(cycle) { fail @circular(cycle.nodes) }
-  Tree.arranged(@steps, order)
+  arrange(@steps, order)
 }
 
 // Reports a cycle by a chain that enters it at its earliest step, since the path to that one can't

@@ -1,6 +1,7 @@
 // The answer to a request: which rule provides it, which provide that rule's premises, and so on.
 
-import ./matching { Bindings }
+import ./matching { Bindings, fits }
+import ./pattern { Pattern }
 import ./request { Request }
 import ./rule { Rule }
 
@@ -21,12 +22,51 @@ pub data Step<Provider: Owned> {
 // A step comes after its premises, so a loop over the steps can build them all. The one exception
 // is a premise that leads back to its step, if that step's own rule permits cycles.
 pub type Tree<Provider: Owned> { pub readonly steps: List<Step<Provider>>, pub readonly root: Size }
+  claim @root < @steps.size
+  claim every step in @steps { step.is_complete() and step.follows_its_rule(@steps) }
+
+// Whether each of the rule's premises has been given a step.
+pub spec fn Step.is_complete(self) -> Bool { @premises.size == @rule.premises.size }
+
+// Whether the rule's head is the step's request, and its premises are the requests of the steps
+// that they've been given, all with the same meanings for the variables.
+pub spec fn Step.follows_its_rule(self, steps: [Step<Provider>]) -> Bool {
+  fits(@rule.head, @bindings, @request)
+    and @premises.size <= @rule.premises.size
+    and every at, position in @premises {
+      position < steps.size and asks_for(@rule.premises[at], @bindings, steps[position].request)
+    }
+}
+
+// A shared step has a request that's equal to the one that the premise made.
+pub spec fn asks_for(premise: Pattern, bindings: Bindings, request: Request) -> Bool {
+  any made: Request { fits(premise, bindings, made) and made == request }
+}
 
 // Makes a tree of the steps at the positions in `order`, which has each of them once. The first of
 // `steps` is the root.
-pub fn Tree.arranged(steps: [Step<Provider>], order: [u32]) -> Tree<Provider> {
+pub fn arrange<Provider: Owned>(steps: [Step<Provider>], order: [u32]) -> Tree<Provider> {
+  proved require steps.size > 0 and every position in order { position < steps.size }
+  proved require every position in 0..steps.size {
+    any at in 0..order.size { order[at] == position }
+  }
+
+  proved require every step in steps { step.is_complete() and step.follows_its_rule(steps) }
+  claim result.steps[result.root].request == steps[0].request
+
   var new_positions = List<Size>.filled(steps.size, 0)
-  for new_position, position in order { new_positions[position] = new_position }
+  for new_position, position in order {
+    invariant new_positions.size == steps.size
+    invariant every at in 0..new_position {
+      new_positions[order[at]] < order.size and order[new_positions[order[at]]] == order[at]
+    }
+
+    new_positions[position] = new_position
+  }
+
+  prove every position in 0..steps.size {
+    new_positions[position] < order.size and order[new_positions[position]] == position
+  }
 
   arranged = order.map(position => {
     step = steps[position]
