@@ -18,6 +18,10 @@ type Branch { heads: List<Size> = [], next: Map<Symbol, Size> = Map() }
 
 // The first branch is the root.
 pub type HeadIndex { branches: List<Branch> }
+  // A branch only leads to later ones, which is why the searches end.
+  claim every at, branch in @branches {
+    every _, child in branch.next { at < child < @branches.size }
+  }
 
 pub fn HeadIndex.new() -> HeadIndex { HeadIndex { branches: [Branch {}] } }
 
@@ -42,11 +46,14 @@ pub fn HeadIndex.may_match(self, request: Request) -> List<Size> {
 // `unread` has the parts of the request that are left, with the next one last. It's put back as it
 // was. A request may be too large to list its symbols, so it's only opened as far as the trie goes.
 fn HeadIndex.find_matches(self, branch: Size, edit unread: List<Request>, edit found: List<Size>) {
+  claim terminates
+  decreases @branches.size - branch
+
   Branch { heads, next } = @branches[branch]
   found.extend(heads)
   part = unread.pop() else return
 
-  // allow(may-not-terminate): each call goes down the trie, which has at most max_symbols levels.
+  // allow(deep-input): each call goes down the trie, which has at most max_symbols levels.
   if next.get(:variable) is some(child) { @find_matches(child, edit unread, edit found) }
   if next.get(:named(part.name, part.arguments.size)) is some(child) {
     size_before = unread.size
@@ -73,11 +80,14 @@ fn HeadIndex.find_overlaps(
   skips: Int,
   edit found: List<Size>,
 ) {
+  claim terminates
+  decreases (@branches.size - branch, unread.size)
+
   Branch { heads, next } = @branches[branch]
   if skips > 0 {
     found.extend(heads)
     for symbol, child in next {
-      // allow(may-not-terminate): at least every other call goes down the trie.
+      // allow(deep-input): at least every other call goes down the trie.
       @find_overlaps(child, unread, skips - 1 + symbol.argument_count(), edit found)
     }
   } else if unread is [:variable, ..] {

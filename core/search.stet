@@ -27,6 +27,10 @@ type Search<Provider: Owned> {
   visits: List<Visit> = [],
   positions: Map<Fingerprint, Size> = Map(),
 }
+  claim @visits.size == @steps.size
+  claim every at, visit in @visits {
+    if visit.parent is some(parent) { parent < at }
+  }
 
 type Visit {
   // The step that first needed this one.
@@ -40,8 +44,7 @@ type Visit {
 // Every step follows its rule so far, and is complete once it's closed. The open steps are just
 // `current` and its ancestors.
 spec fn Search.is_sound(self, current: Size?) -> Bool {
-  @visits.size == @steps.size
-    and (every step in @steps { step.follows_its_rule(@steps) })
+  (every step in @steps { step.follows_its_rule(@steps) })
     and (every at, visit in @visits { visit.is_open or @steps[at].is_complete() })
     and (every key, at in @positions {
       at < @steps.size and @steps[at].request.fingerprint() == key
@@ -61,11 +64,18 @@ spec fn is_last_open(visits: [Visit], last: Size?, end: Int) -> Bool {
     }
 }
 
+// The premises that haven't been taken up, and the steps that haven't been closed.
+spec fn Search.work_left(self) -> Int {
+  @steps.sum(step => max(step.rule.premises.size - step.premises.size, 0))
+    + @visits.count(visit => visit.is_open)
+}
+
 pub fn resolve<Provider: Owned>(
   registry: Registry<Provider>,
   request: Request,
   limits: Limits,
 ) -> Tree<Provider> {
+  claim terminates
   claim if succeeds { result.steps[result.root].request == request }
 
   var search = Search<Provider> { limits, root_depth: request.depth }
@@ -73,6 +83,8 @@ pub fn resolve<Provider: Owned>(
   while current is some(position) {
     invariant search.is_sound(current) and search.steps.size > 0
     invariant search.steps[0].request == request
+    invariant search.steps.size <= search.limits.max_requests
+    decreases (search.limits.max_requests - search.steps.size, search.work_left())
 
     current = search.advance(registry, position)
   }
@@ -85,6 +97,11 @@ pub fn resolve<Provider: Owned>(
 fn Search.advance(edit self, registry: Registry<Provider>, current: Size) -> Size? {
   proved require @is_sound(current)
   claim if succeeds { @is_sound(result) }
+  claim if succeeds {
+    @steps.size == old @steps.size and @work_left() < (old self).work_left()
+      or old @steps.size < @steps.size <= @limits.max_requests
+  }
+
   claim @steps.size > 0 and @steps[0].request == old @steps[0].request
 
   step = @steps[current]
@@ -115,6 +132,8 @@ fn Search.closes_forbidden_cycle(self, current: Size, known: Size) -> Bool {
 
 // Adds a step for a request that hasn't come up before, and returns its position.
 fn Search.open(edit self, registry: Registry<Provider>, request: Request, parent: Size?) -> Size {
+  proved require if parent is some(earlier) { earlier < @steps.size }
+
   if @exceeded_limit(request) is some(reason) { fail @stopped(reason, parent, request) }
   choice = registry.choose(request) else fail @stopped(:missing, parent, request)
   position = @steps.size
@@ -144,6 +163,8 @@ fn Search.stopped(self, reason: Reason, parent: Size?, request: Request) -> Unre
 fn Search.path_to(self, last: Size?) -> List<Size> {
   var path = List<Size>(), next = last
   while next is some(position) {
+    decreases if next is some(at) { at + 1 } else { 0 }
+
     path.push(position)
     next = @visits[position].parent
   }

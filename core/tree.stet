@@ -22,8 +22,16 @@ pub data Step<Provider: Owned> {
 // A step comes after its premises, so a loop over the steps can build them all. The one exception
 // is a premise that leads back to its step, if that step's own rule permits cycles.
 pub type Tree<Provider: Owned> { pub readonly steps: List<Step<Provider>>, pub readonly root: Size }
+  where is_buildable(steps)
   claim @root < @steps.size
   claim every step in @steps { step.is_complete() and step.follows_its_rule(@steps) }
+
+// Any cycle has a premise that doesn't come before its step, so this rules out forbidden ones.
+fn is_buildable<Provider: Owned>(steps: [Step<Provider>]) -> Bool {
+  every at, step in steps {
+    step.rule.permits_cycles or step.premises.all(premise => premise < at)
+  }
+}
 
 // Whether each of the rule's premises has been given a step.
 pub spec fn Step.is_complete(self) -> Bool { @premises.size == @rule.premises.size }

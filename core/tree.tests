@@ -1,0 +1,11 @@
+fn step(premises: List<Size>, permits_cycles: Bool = false) -> Step<Int> {
+  rule = Frozen.of(Rule.parse(0, "A", permits_cycles: permits_cycles))
+  Step { request: Request("A"), rule, bindings: Map(), premises }
+}
+
+test "the check on every tree refuses a cycle, unless a rule permits the premise that closes it" {
+  expect is_buildable([step([]), step([0, 0])])
+  expect is_buildable([step([1], permits_cycles: true), step([0])])
+  expect not is_buildable([step([0])])
+  expect not is_buildable([step([1]), step([0], permits_cycles: true)])
+}
