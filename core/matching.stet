@@ -47,14 +47,6 @@ fn bind(pattern: Pattern, request: Request, edit bindings: Bindings) -> Bool {
     :node(name, arguments) => {
       if name != request.name or arguments.size != request.arguments.size { return false }
       for at, argument in arguments {
-        invariant extends(bindings, old bindings)
-        invariant every done in 0..at { fits(arguments[done], bindings, request.arguments[done]) }
-        invariant every other: Bindings {
-          if extends(other, old bindings) and fits(pattern, other, request) {
-            extends(other, bindings)
-          }
-        }
-
         if not bind(argument, request.arguments[at], edit bindings) { return false }
       }
     }

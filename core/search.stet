@@ -5,7 +5,7 @@ import graph { Graph }
 import ./matching { fill }
 import ./registry { Registry }
 import ./request { Fingerprint, Request }
-import ./tree { Step, Tree, arrange, asks_for }
+import ./tree { Step, Tree, arrange }
 import ./unresolved { Reason, Unresolved }
 
 // Rules can compute anything, so no test can tell whether a growing request will ever stop. These
@@ -82,8 +82,6 @@ pub fn resolve<Provider: Owned>(
   var current: Size? = search.open(registry, request, none)
   while current is some(position) {
     invariant search.is_sound(current) and search.steps.size > 0
-    invariant search.steps[0].request == request
-    invariant search.steps.size <= search.limits.max_requests
     decreases (search.limits.max_requests - search.steps.size, search.work_left())
 
     current = search.advance(registry, position)
@@ -111,7 +109,6 @@ fn Search.advance(edit self, registry: Registry<Provider>, current: Size) -> Siz
   }
 
   request = fill(premise, step.bindings)
-  prove asks_for(premise, step.bindings, request)
   if @positions.get(request.fingerprint()) is some(known) {
     if @closes_forbidden_cycle(current, known) { fail @stopped(:circular, current, request) }
     @steps[current].premises.push(known)

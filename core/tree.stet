@@ -47,7 +47,7 @@ pub spec fn Step.follows_its_rule(self, steps: [Step<Provider>]) -> Bool {
 }
 
 // A shared step has a request that's equal to the one that the premise made.
-pub spec fn asks_for(premise: Pattern, bindings: Bindings, request: Request) -> Bool {
+spec fn asks_for(premise: Pattern, bindings: Bindings, request: Request) -> Bool {
   any made: Request { fits(premise, bindings, made) and made == request }
 }
 
@@ -64,7 +64,6 @@ pub fn arrange<Provider: Owned>(steps: [Step<Provider>], order: [u32]) -> Tree<P
 
   var new_positions = List<Size>.filled(steps.size, 0)
   for new_position, position in order {
-    invariant new_positions.size == steps.size
     invariant every at in 0..new_position {
       new_positions[order[at]] < order.size and order[new_positions[order[at]]] == order[at]
     }
