@@ -25,3 +25,9 @@
 ## Other rules
 - A name with a different number of arguments is a different thing, and `Unit()` is `Unit`.
 - Names are compared byte for byte.
+- If a request has several problems, the first in the order of the premises is reported. The
+  exception is a forbidden cycle whose steps were first reached by a permitted one, which is only
+  reported if nothing else is wrong.
+- A new head that's ambiguous with several rules is reported against the earliest.
+- The message for a chain that ran into a limit shows its first five requests and its last. The
+  failure's `chain` has them all.
