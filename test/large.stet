@@ -1,6 +1,6 @@
 // Runs the built package on large inputs, and logs how long each takes.
 
-import providers { Registry, Request, Rule, Unresolved }
+import providers { Overlap, Registry, Request, Rule, Unresolved }
 
 fn check(is_right: Bool, what: Str) {
   if not is_right { panic("wrong answer: {what}") }
@@ -35,6 +35,22 @@ fn long_chain(length: Size) -> Bool {
   registry.resolve(Request("Show", [lists])).steps.size == length
 }
 
+// Two heads with this many arguments are compared, and each argument becomes a premise.
+fn wide_rule(width: Size) -> Bool {
+  var registry = Registry<Text>.new()
+  variables = List.filled_by(width, n => "?v{n}")
+  names = List.filled_by(width, n => "N{n}").join(", ")
+  registry.add(Rule<Text>.parse("any", "?any"))
+  registry.add(Rule<Text>.parse("all", "All({variables.join(", ")})", variables.map(v => v[..])))
+  same = "All({"?v, ".repeat(width - 1)}N0)"
+  registry.add(Rule<Text>.parse("same", same))
+  _ = registry.add(
+    Rule<Text>.parse("clash", "All(N0{", ?v".repeat(width - 1)})")
+  ) catch Overlap(_) {}
+  registry.rules.size == 3
+    and registry.resolve(Request.parse("All({names})")).steps.size == width + 1
+}
+
 // This would take 2^40 different requests.
 fn runaway() -> Bool {
   var registry = Registry<Text>.new()
@@ -51,6 +67,7 @@ fn runaway() -> Bool {
 
 fn main() {
   timed("100,000 rules", () => many_rules(100_000))
+  timed("a rule with 100,000 premises", () => wide_rule(100_000))
   timed("a chain of a million requests", () => long_chain(1_000_000))
   timed("a search that reaches max_requests", runaway)
 }
