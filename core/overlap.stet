@@ -43,17 +43,18 @@ fn flatten(pattern: Pattern, edit nodes: List<Node>, edit variables: Map<Text, S
 // class, or none if their names clash. A class is represented by a variable only if it has no name.
 fn merge(edit nodes: List<Node>, first: Size, second: Size) -> List<Size>? {
   var classes = UnionFind(), pending: List<(Size, Size)> = [(first, second)]
-  while pending.pop() is some((left, right)) {
-    left_node = nodes[classes.find(left)]
-    right_node = nodes[classes.find(right)]
+  while pending.pop() is some(pair) {
+    left = classes.find(pair.0)
+    right = classes.find(pair.1)
     if not classes.union(left, right) { continue }
 
-    if left_node is :named(name, arguments) and right_node is :named(other_name, others) {
+    if nodes[left] is :named(name, arguments) and nodes[right] is :named(other_name, others) {
       if name != other_name or arguments.size != others.size { return none }
       for at, argument in arguments { pending.push((argument, others[at])) }
     }
 
-    nodes[classes.find(left)] = if left_node is :variable { right_node } else { left_node }
+    kept = if nodes[left] is :variable { right } else { left }
+    nodes.swap(classes.find(left), kept)
   }
 
   List.filled_by(nodes.size, node => classes.find(node))
@@ -62,17 +63,19 @@ fn merge(edit nodes: List<Node>, first: Size, second: Size) -> List<Size>? {
 // Builds the request that a node's class stands for. Returns none if some class contains itself, as
 // when ?a would have to be List(?a), since no request is infinite.
 fn request_for(nodes: [Node], classes: [Size], root: Size) -> Request? {
-  arguments_of = Graph.of(classes, (edit edges, class) => {
-    if nodes[class] is :named(_, arguments) { edges.add_all(arguments) }
+  arguments_of = Graph.filled_by(nodes.size, (edit edges, node) => {
+    if classes[node] == node and nodes[node] is :named(_, arguments) {
+      for argument in arguments { edges.add(classes[argument]) }
+    }
   })
 
   order = arguments_of.reverse_toposort() catch graph.Cycle(_) { return none }
   var requests = List.filled(nodes.size, Request("_"))
   for node in order {
-    if nodes[classes[node]] is :named(name, arguments) {
-      requests[node] = Request(name, arguments.map(argument => requests[argument]))
+    if classes[node] == node and nodes[node] is :named(name, arguments) {
+      requests[node] = Request(name, arguments.map(argument => requests[classes[argument]]))
     }
   }
 
-  requests[root]
+  requests[classes[root]]
 }

@@ -45,3 +45,10 @@ test "heads whose smallest common request has 2^300 leaves are compared quickly"
   second = Pattern.parse("F(A({xs}), B({pairs}))")
   expect common_request(first, second)?.depth == 303
 }
+
+test "a wide node that many variables stand for is only built once" {
+  variables = List.filled_by(30_000, n => "?x{n}").join(", ")
+  first = Pattern.parse("F({variables}, W({"A, ".repeat(30_000)}A))")
+  second = Pattern.parse("F({"?y, ".repeat(30_000)}?y)")
+  expect common_request(first, second)?.depth == 3
+}
