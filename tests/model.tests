@@ -16,13 +16,15 @@ Term is Shown {
 
 data PlainRule { head: Term, premises: List<Term>, permits_cycles: Bool }
 
+fn Term.is_variable(self) -> Bool { @name.starts_with("?") }
+
 fn Term.depth(self) -> Int {
   1 + (@arguments.map(argument => argument.depth()).max() else 0)
 }
 
 // What's in the term at each place where the pattern has a variable, if they agree elsewhere.
 fn places(pattern: Term, term: Term) -> List<(Text, Term)>? {
-  if pattern.name.starts_with("?") { return [(pattern.name, term)] }
+  if pattern.is_variable() { return [(pattern.name, term)] }
   if pattern.name != term.name or pattern.arguments.size != term.arguments.size { return none }
   var found = List<(Text, Term)>()
   for at, argument in pattern.arguments { found += try places(argument, term.arguments[at]) }
@@ -37,6 +39,42 @@ fn matches(pattern: Term, term: Term) -> Bool {
 fn filled(pattern: Term, values: [(Text, Term)]) -> Term {
   if values.first_where(value => value.0 == pattern.name) is some(value) { return value.1 }
   Term { name: pattern.name, arguments: pattern.arguments.map(part => filled(part, values)) }
+}
+
+fn Term.mentions(self, variable: Text) -> Bool {
+  @name == variable or @arguments.any(argument => argument.mentions(variable))
+}
+
+fn Term.primed(self) -> Term {
+  if @is_variable() { return Term { name: "{@name}'" } }
+  Term { name: @name, arguments: @arguments.map(argument => argument.primed()) }
+}
+
+// Whether some request matches both heads, by the textbook's unification.
+fn overlaps(first: Term, second: Term) -> Bool {
+  var equations: List<(Term, Term)> = [(first, second.primed())]
+  while equations.pop() is some((left, right)) {
+    if left == right { continue }
+    if left.is_variable() {
+      if right.mentions(left.name) { return false }
+      value = [(left.name, right)]
+      equations = equations.map(((a, b)) => (filled(a, value), filled(b, value)))
+    } else if right.is_variable() {
+      equations.push((right, left))
+    } else {
+      if left.name != right.name or left.arguments.size != right.arguments.size { return false }
+      for at, argument in left.arguments { equations.push((argument, right.arguments[at])) }
+    }
+  }
+
+  true
+}
+
+// The position of the first rule that rules out a new head.
+fn first_conflict(rules: [PlainRule], head: Term) -> Int? {
+  rules.find_where(rule => {
+    overlaps(rule.head, head) and matches(rule.head, head) == matches(head, rule.head)
+  })
 }
 
 // The position of the matching rule whose head is a special case of all the others that match.
@@ -133,43 +171,86 @@ fn real_rule(provider: Int, rule: PlainRule) -> Rule<Int> {
   Rule.parse(provider, "{rule.head}", premises.map(text => text[..]), rule.permits_cycles)
 }
 
-fn random_term(edit rng: Rng, levels: Int, leaves: [Text]) -> Term {
+// Offers a rule to both, and returns whether it was accepted.
+fn add_to_both(edit rules: List<PlainRule>, edit registry: Registry<Int>, rule: PlainRule) -> Bool {
+  conflict = first_conflict(rules, rule.head)
+  registry.add(real_rule(rules.size, rule)) catch Overlap(overlap) {
+    existing = rules[conflict else panic("{rule.head} is fine, but: {overlap}")].head
+    expect "{overlap.existing}" == "{existing}" and "{overlap.added}" == "{rule.head}"
+    example = term_for(overlap.example)
+    expect matches(existing, example) and matches(rule.head, example)
+    return false
+  }
+
+  expect conflict is none
+  rules.push(rule)
+  expect registry.rules.map(real => "{real.head}") == rules.map(plain => "{plain.head}")
+  true
+}
+
+fn atoms(names: [Str]) -> List<Term> { names.map(name => Term { name }) }
+
+fn random_term(edit rng: Rng, levels: Int, leaves: [Term]) -> Term {
   count = if levels == 1 { 0 } else { rng.below(3) }
-  if count == 0 { return Term { name: leaves[rng.below(leaves.size)] } }
+  if count == 0 { return leaves[rng.below(leaves.size)] }
   Term {
     name: "F",
     arguments: List.filled_by(count, _ => random_term(edit rng, levels - 1, leaves)),
   }
 }
 
-fn random_rule(edit rng: Rng) -> PlainRule {
-  head = random_term(edit rng, 3, ["A", "B", "?x", "?y"])
-  var leaves: List<Text> = ["A", "B"]
-  for variable in ["?x", "?y"] {
-    if "{head}".contains(variable) { leaves.push(variable) }
-  }
-
+fn random_rule(edit rng: Rng, constants: [Term]) -> PlainRule {
+  variables = atoms(["?x", "?y"])
+  head = random_term(edit rng, 3, constants + variables)
+  leaves = constants + variables.filter(variable => head.mentions(variable.name))
   premises = List.filled_by(rng.below(3), _ => random_term(edit rng, 2, leaves))
   PlainRule { head, premises, permits_cycles: rng.below(4) == 0 }
 }
 
-test "random registries agree with the model" {
-  var rng = random.new(1), endings = Map<Text, Int>()
-  for _ in 0..1_000 {
-    var registry = Registry<Int>.new(), rules = List<PlainRule>()
-    for _ in 0..12 {
-      rule = random_rule(edit rng)
-      registry.add(real_rule(rules.size, rule)) catch Overlap(_) { continue }
-      rules.push(rule)
-    }
-
-    for _ in 0..5 {
-      endings.increment(compare(rules, registry, random_term(edit rng, 3, ["A", "B"])))
+// Builds a random registry over these constants, resolves a few requests, and counts the endings.
+fn compare_at_random(edit rng: Rng, constants: [Term], edit endings: Map<Text, Int>) {
+  var registry = Registry<Int>.new(), rules = List<PlainRule>()
+  for _ in 0..12 {
+    if not add_to_both(edit rules, edit registry, random_rule(edit rng, constants)) {
+      endings.increment("refused")
     }
   }
 
+  for _ in 0..5 {
+    endings.increment(compare(rules, registry, random_term(edit rng, 3, constants)))
+  }
+}
+
+test "random registries agree with the model" {
+  var rng = random.new(1), endings = Map<Text, Int>()
+  for _ in 0..1_000 { compare_at_random(edit rng, atoms(["A", "B"]), edit endings) }
+
   // The comparison would show little if some ending were rare.
-  expect endings.size == 5 and endings.all((_, count) => count >= 50)
+  expect endings.size == 6 and endings.all((_, count) => count >= 50)
+}
+
+test "so do those whose heads go past the 256 symbols that are indexed" {
+  // The cut falls inside this constant, at its end, or a few symbols after it.
+  long = Term { name: "Long", arguments: List.filled(each(250..=256), Term { name: "A" }) }
+  var rng = random.new(long.arguments.size), endings = Map<Text, Int>()
+  for _ in 0..30 {
+    compare_at_random(edit rng, [Term { name: "A" }, long], edit endings)
+  }
+
+  expect ["refused", "tree", "missing"].all(ending => endings.has(ending))
+}
+
+test "wide heads with many repeated variables are refused as the model says" (seed: Int) {
+  var rng = random.new(seed), registry = Registry<Int>.new(), rules = List<PlainRule>()
+  leaves = atoms(["A", "?x", "?y", "?z"])
+  for _ in 0..30 {
+    head = Term { name: "T", arguments: List.filled_by(4, _ => random_term(edit rng, 2, leaves)) }
+    _ = add_to_both(edit rules, edit registry, PlainRule {
+      head,
+      premises: [],
+      permits_cycles: false,
+    })
+  }
 }
 
 test "every graph of three requests, with every choice of permits, agrees with the model" {
