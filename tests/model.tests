@@ -108,16 +108,48 @@ fn trouble(rules: [PlainRule], chain: [Term]) -> Text? {
   if best(rules, last) is none { "missing" } else { none }
 }
 
-// The first chain that starts with this one and ends in trouble.
-fn first_bad_chain(rules: [PlainRule], chain: List<Term>) -> List<Term>? {
-  if trouble(rules, chain) is not none { return chain }
+data Stop { reason: Text, chain: List<Term> }
+
+type Walk {
+  max_requests: Size,
+  // The different requests that have come up.
+  seen: List<Term> = [],
+  // Whether a forbidden cycle was found on a second visit to a request. That's reported last.
+  has_hidden_cycle: Bool = false,
+}
+
+// The first chain that starts with this one and ends in trouble, other than a hidden cycle.
+fn Walk.first_stop(edit self, rules: [PlainRule], chain: List<Term>, is_revisit: Bool) -> Stop? {
   last = chain[chain.size - 1]
+  is_new = not @seen.has(last)
+  reason = trouble(rules, chain)
+  if is_new and @seen.size == @max_requests and reason != "growing({max_growth})" {
+    return Stop { reason: "too_many({@max_requests})", chain }
+  }
+
+  if reason is some(found) {
+    if not is_revisit { return Stop { reason: found, chain } }
+    @has_hidden_cycle = true
+  }
+
   if chain[..chain.size - 1].has(last) { return none }
+  if is_new { @seen.push(last) }
   for premise in needs(rules, last) {
-    if first_bad_chain(rules, chain + [premise]) is some(bad) { return bad }
+    if @first_stop(rules, chain + [premise], not is_new) is some(stop) { return stop }
   }
 
   none
+}
+
+// Whether `target` is `start`, or is needed by it at any distance.
+fn leads_to(rules: [PlainRule], start: Term, target: Term) -> Bool {
+  var reached: List<Term> = [start], at = 0
+  while at < reached.size {
+    for premise in needs(rules, reached[at]) { reached.push_unique(premise) }
+    at += 1
+  }
+
+  reached.has(target)
 }
 
 fn term_for(request: Request) -> Term {
@@ -129,39 +161,50 @@ fn check_tree(rules: [PlainRule], root: Term, tree: Tree<Int>) {
   expect terms[tree.root] == root
   for at, step in tree.steps {
     expect terms.find(terms[at]) == at
-    expect at == tree.root or tree.steps.any(other => other.premises.has(at))
+    expect leads_to(rules, root, terms[at])
     expect best(rules, terms[at]) == step.rule.provider
     expect step.premises.map(premise => terms[premise]) == needs(rules, terms[at])
-    expect step.premises.all(premise => premise < at) or permits(rules, terms[at])
+    for late in step.premises.filter(premise => premise >= at) {
+      expect permits(rules, terms[at]) and leads_to(rules, terms[late], terms[at])
+    }
 
     values = step.bindings.map((name, request) => ("?{name}", term_for(request)))
     expect filled(rules[step.rule.provider].head, values) == terms[at]
   }
 }
 
-fn check_chain(rules: [PlainRule], expected: [Term], failure: Unresolved) {
-  chain = failure.chain.map(term_for)
-  expect chain[0] == expected[0] and trouble(rules, chain) == "{failure.reason}"
+fn check_chain(rules: [PlainRule], root: Term, chain: [Term]) {
+  expect chain[0] == root
   for at in 1..chain.size {
     expect needs(rules, chain[at - 1]).has(chain[at]) and chain.find(chain[at - 1]) == at - 1
   }
-
-  // A forbidden cycle that a permitted one hides is found last, so other trouble may come first.
-  is_hidden = trouble(rules, expected) == "circular" and rules.any(rule => rule.permits_cycles)
-  expect chain == expected or is_hidden
 }
 
 // Resolves a request both ways, and returns how it ended.
-fn compare(rules: [PlainRule], registry: Registry<Int>, root: Term) -> Text {
-  expected = first_bad_chain(rules, [root])
-  tree = registry.resolve(Request.parse("{root}"), Limits {
-    max_growth,
-  }) catch Unresolved(failure) {
-    check_chain(rules, expected else panic("{root} has a tree, but: {failure}"), failure)
-    return "{failure.reason}"
+fn compare(
+  rules: [PlainRule],
+  registry: Registry<Int>,
+  root: Term,
+  max_requests: Size = 1_000_000,
+) -> Text {
+  var walk = Walk { max_requests }
+  expected = walk.first_stop(rules, [root], is_revisit: false)
+  limits = Limits { max_growth, max_requests }
+  tree = registry.resolve(Request.parse("{root}"), limits) catch Unresolved(failure) {
+    stop = Stop { reason: "{failure.reason}", chain: failure.chain.map(term_for) }
+    check_chain(rules, root, stop.chain)
+    if expected is none {
+      // Any of the hidden cycles may be the one that's shown.
+      expect walk.has_hidden_cycle and stop.reason == "circular"
+      expect trouble(rules, stop.chain) == "circular"
+      return "hidden"
+    }
+
+    expect stop == expected
+    return stop.reason.cut('(').0
   }
 
-  expect expected is none
+  expect expected is none and not walk.has_hidden_cycle
   check_tree(rules, root, tree)
   if tree.outline().contains("(cycle)") { "permitted" } else { "tree" }
 }
@@ -217,7 +260,9 @@ fn compare_at_random(edit rng: Rng, constants: [Term], edit endings: Map<Text, I
   }
 
   for _ in 0..5 {
-    endings.increment(compare(rules, registry, random_term(edit rng, 3, constants)))
+    root = random_term(edit rng, 3, constants)
+    endings.increment(compare(rules, registry, root))
+    endings.increment(compare(rules, registry, root, max_requests: rng.below(6)))
   }
 }
 
@@ -226,7 +271,9 @@ test "random registries agree with the model" {
   for _ in 0..1_000 { compare_at_random(edit rng, atoms(["A", "B"]), edit endings) }
 
   // The comparison would show little if some ending were rare.
-  expect endings.size == 6 and endings.all((_, count) => count >= 50)
+  for ending in ["refused", "tree", "permitted", "missing", "circular", "growing", "too_many"] {
+    expect endings[ending] >= 50
+  }
 }
 
 test "so do those whose heads go past the 256 symbols that are indexed" {
@@ -255,6 +302,7 @@ test "wide heads with many repeated variables are refused as the model says" (se
 
 test "every graph of three requests, with every choice of permits, agrees with the model" {
   lists: List<Str> = ["", "A", "B", "C", "AB", "BA", "AC", "CA", "BC", "CB"]
+  var endings = Map<Text, Int>()
   for code in 0..8_000 {
     var registry = Registry<Int>.new(), rules = List<PlainRule>(), rest = code
     for name in ["A", "B", "C"] {
@@ -265,6 +313,10 @@ test "every graph of three requests, with every choice of permits, agrees with t
       rest /= 20
     }
 
-    _ = compare(rules, registry, Term { name: "A" })
+    for max_requests in 1..=3 {
+      endings.increment(compare(rules, registry, Term { name: "A" }, max_requests))
+    }
   }
+
+  expect endings.has("hidden")
 }
