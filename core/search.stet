@@ -1,11 +1,11 @@
 // Resolves a request and its premises, depth first. The search keeps its place in its own lists,
 // so a chain can be longer than the stack would allow.
 
-import graph { Graph }
+import graph
 import ./matching { fill }
 import ./registry { Registry }
 import ./request { Fingerprint, Request }
-import ./tree { Step, Tree, arrange }
+import ./tree { Step, Tree, arrange, needs_of }
 import ./unresolved { Reason, Unresolved }
 
 // Rules can compute anything, so no test can tell whether a growing request will ever stop. These
@@ -177,7 +177,7 @@ fn Search.tree(self) -> Tree<Provider> {
   proved require @is_sound(none) and @steps.size > 0
   claim if succeeds { result.steps[result.root].request == @steps[0].request }
 
-  needs = Graph.of(@steps, (edit edges, step) => edges.add_all(step.premises))
+  needs = needs_of(@steps)
   component_of = needs.strongly_connected_components().labels
   needs_first = needs.filter_edges((from, edge) => {
     is_on_cycle = component_of[from] == component_of[edge.target]

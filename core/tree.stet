@@ -1,5 +1,6 @@
 // The answer to a request: which rule provides it, which provide that rule's premises, and so on.
 
+import graph { Graph }
 import ./matching { Bindings, fits }
 import ./pattern { Pattern }
 import ./request { Request }
@@ -26,11 +27,26 @@ pub type Tree<Provider: Owned> { pub readonly steps: List<Step<Provider>>, pub r
   claim @root < @steps.size
   claim every step in @steps { step.is_complete() and step.follows_its_rule(@steps) }
 
-// Any cycle has a premise that doesn't come before its step, so this rules out forbidden ones.
+// Whether each premise that doesn't come before its step is one that's allowed to. Any cycle has
+// such a premise, so this rules out the forbidden ones.
 fn is_buildable<Provider: Owned>(steps: [Step<Provider>]) -> Bool {
-  every at, step in steps {
-    step.rule.permits_cycles or step.premises.all(premise => premise < at)
+  var late = List<(Size, Size)>()
+  for at, step in steps {
+    for premise in step.premises {
+      if premise < at { continue }
+      if not step.rule.permits_cycles { return false }
+      late.push((at, premise))
+    }
   }
+
+  if late.is_empty() { return true }
+  component_of = needs_of(steps).strongly_connected_components().labels
+  late.all(((step, premise)) => component_of[step] == component_of[premise])
+}
+
+// The graph with an edge from each step to each of its premises.
+pub fn needs_of<Provider: Owned>(steps: [Step<Provider>]) -> Graph {
+  Graph.of(steps, (edit edges, step) => edges.add_all(step.premises))
 }
 
 // Whether each of the rule's premises has been given a step.

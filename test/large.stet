@@ -35,6 +35,19 @@ fn long_chain(length: Size) -> Bool {
   registry.resolve(Request("Show", [lists])).steps.size == length
 }
 
+// The innermost request needs the outermost, so the whole tree is one cycle.
+fn long_cycle(length: Size) -> Bool {
+  var registry = Registry<Text>.new()
+  registry.add(Rule<Text>.parse("next", "Ring(S(?n), ?start)", ["Ring(?n, ?start)"]))
+  registry.add(
+    Rule<Text>.parse("again", "Ring(Z, ?start)", ["Ring(?start, ?start)"], permits_cycles: true)
+  )
+  var start = Request("Z")
+  for _ in 1..length { start = Request("S", [start]) }
+  tree = registry.resolve(Request("Ring", [start, start]))
+  tree.steps.size == length and tree.steps[0].premises == [length - 1]
+}
+
 // Two heads with this many arguments are compared, and each argument becomes a premise.
 fn wide_rule(width: Size) -> Bool {
   var registry = Registry<Text>.new()
@@ -69,5 +82,6 @@ fn main() {
   timed("100,000 rules", () => many_rules(100_000))
   timed("a rule with 100,000 premises", () => wide_rule(100_000))
   timed("a chain of a million requests", () => long_chain(1_000_000))
+  timed("a cycle of a million requests", () => long_cycle(1_000_000))
   timed("a search that reaches max_requests", runaway)
 }
