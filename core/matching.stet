@@ -85,28 +85,3 @@ pub fn fill(pattern: Pattern, bindings: Bindings) -> Request {
     :node(name, arguments) => Request(name, arguments.map(argument => fill(argument, bindings)))
   }
 }
-
-// Whether `general` matches every request that `specific` does.
-pub fn covers(general: Pattern, specific: Pattern) -> Bool {
-  var parts = Map<Text, Pattern>()
-  bind_parts(general, specific, edit parts)
-}
-
-// Like `bind`, but for another pattern, whose variables are treated as names that nothing else has.
-fn bind_parts(general: Pattern, specific: Pattern, edit parts: Map<Text, Pattern>) -> Bool {
-  match general {
-    :variable(name) => {
-      if parts.get(name) is some(earlier) { return earlier == specific }
-      parts[name] = specific
-    }
-    :node(name, arguments) => {
-      :node(other_name, other_arguments) = specific else return false
-      if name != other_name or arguments.size != other_arguments.size { return false }
-      for at, argument in arguments {
-        if not bind_parts(argument, other_arguments[at], edit parts) { return false }
-      }
-    }
-  }
-
-  true
-}

@@ -1,12 +1,13 @@
 // A set of rules in which every request has at most one best match.
 
 import ./head_index { HeadIndex }
-import ./matching { Bindings, bindings_for, covers, fits }
+import ./matching { Bindings, bindings_for, fits }
 import ./overlap { common_request }
 import ./pattern { Pattern }
 import ./request { Request }
 import ./rule { Rule }
 import ./search { Limits }
+import ./specificity { covers }
 import ./tree { Tree }
 import ./unresolved { Unresolved }
 

@@ -1,0 +1,66 @@
+// Compares heads by how specific they are.
+
+import ./pattern { Pattern }
+
+part lemmas/specificity
+
+// The pattern that each variable is replaced with.
+pub type Parts = SpecMap<Text, Pattern>
+
+// Whether `specific` is what you get by replacing each variable of `general` with its part.
+pub spec fn becomes(general: Pattern, parts: Parts, specific: Pattern) -> Bool {
+  match general {
+    :variable(name) => parts.get(name) is some(part) and part == specific
+    :node(name, arguments) => {
+      specific is :node(other_name, others)
+        and name == other_name
+        and arguments.size == others.size
+        and every at, argument in arguments { becomes(argument, parts, others[at]) }
+    }
+  }
+}
+
+// Whether replacing the variables of `general` can make it into `specific`.
+pub spec fn is_case_of(specific: Pattern, general: Pattern) -> Bool {
+  any parts: Parts { becomes(general, parts, specific) }
+}
+
+pub spec fn is_more_specific(first: Pattern, second: Pattern) -> Bool {
+  is_case_of(first, second) and not is_case_of(second, first)
+}
+
+// Whether `general` matches every request that `specific` does.
+pub fn covers(general: Pattern, specific: Pattern) -> Bool {
+  claim result == is_case_of(specific, general)
+
+  var parts = Map<Text, Pattern>()
+  bind_parts(general, specific, edit parts)
+}
+
+// This is like matching a request, but the variables of `specific` are treated as names that
+// nothing else has.
+fn bind_parts(general: Pattern, specific: Pattern, edit parts: Map<Text, Pattern>) -> Bool {
+  claim extends(SpecMap.of(parts), SpecMap.of(old parts))
+  claim if result { becomes(general, SpecMap.of(parts), specific) }
+  claim every other: Parts {
+    if extends(other, SpecMap.of(old parts)) and becomes(general, other, specific) {
+      result and extends(other, SpecMap.of(parts))
+    }
+  }
+
+  match general {
+    :variable(name) => {
+      if parts.get(name) is some(earlier) { return earlier == specific }
+      parts[name] = specific
+    }
+    :node(name, arguments) => {
+      :node(other_name, other_arguments) = specific else return false
+      if name != other_name or arguments.size != other_arguments.size { return false }
+      for at, argument in arguments {
+        if not bind_parts(argument, other_arguments[at], edit parts) { return false }
+      }
+    }
+  }
+
+  true
+}
