@@ -4,8 +4,11 @@
 // It's a trie of the heads' symbols, read from left to right (a discrimination tree). It treats all
 // variables alike, so it may offer a head that doesn't fit, but it never leaves out one that does.
 
+import ./matching { Bindings, fits, matches, share_a_request }
 import ./pattern { Pattern }
 import ./request { Request }
+
+part lemmas/head_index
 
 // Only this many of a head's symbols are indexed, which bounds the searches' recursion.
 const max_symbols = 256
@@ -18,26 +21,59 @@ type Branch { heads: List<Size> = [], next: Map<Symbol, Size> = Map() }
 
 // The first branch is the root.
 pub type HeadIndex { branches: List<Branch> }
+  claim @branches.size > 0
   // A branch only leads to later ones, which is why the searches end.
   claim every at, branch in @branches {
     every _, child in branch.next { at < child < @branches.size }
   }
 
+// Whether the head has been added under this id.
+pub spec fn HeadIndex.holds(self, head: Pattern, id: Size) -> Bool {
+  leads_to(@branches, 0, spelling(head), id)
+}
+
 pub fn HeadIndex.new() -> HeadIndex { HeadIndex { branches: [Branch {}] } }
 
 pub fn HeadIndex.add(edit self, head: Pattern, id: Size) {
+  claim @holds(head, id)
+  claim every other: Pattern {
+    every other_id: Size {
+      if (old self).holds(other, other_id) { @holds(other, other_id) }
+    }
+  }
+
+  symbols = symbols_of(head)
   var branch: Size = 0
-  for symbol in symbols_of(head).first_items(max_symbols) {
+  for done, symbol in symbols.first_items(max_symbols) {
+    invariant branch < @branches.size
+    invariant extends(@branches, old @branches)
+    invariant is_path(@branches, 0, symbols[..done], branch)
+
+    spec before = @branches
+    spec from = branch
     unused = @branches.size
     branch = @branches[branch].next.get_or_insert(symbol, unused)
     if branch == unused { @branches.push(Branch {}) }
+    prove extends(@branches, before)
+    proof path_stays(before, @branches, 0, symbols[..done], from)
+    proof path_grows(@branches, 0, symbols[..done], from, symbol, branch)
   }
 
+  spec before = @branches
   @branches[branch].heads.push(id)
+  proof path_stays(before, @branches, 0, symbols.first_items(max_symbols), branch)
+  proof path_leads(@branches, 0, symbols.first_items(max_symbols), branch, symbols, id)
+  prove extends(@branches, old @branches)
 }
 
 // Returns the ids of the heads that may match the request.
 pub fn HeadIndex.may_match(self, request: Request) -> List<Size> {
+  claim every head: Pattern {
+    every id: Size {
+      if @holds(head, id) and matches(head, request) { result.has(id) }
+    }
+  }
+
   var unread: List<Request> = [request], found = List<Size>()
   @find_matches(0, edit unread, edit found)
   found
@@ -47,17 +83,31 @@ pub fn HeadIndex.may_match(self, request: Request) -> List<Size> {
 // was. A request may be too large to list its symbols, so it's only opened as far as the trie goes.
 fn HeadIndex.find_matches(self, branch: Size, edit unread: List<Request>, edit found: List<Size>) {
   claim terminates
+  claim identical(unread, old unread)
+  claim every id in old found { found.has(id) }
+  claim every rest: Word {
+    every id: Size {
+      if leads_to(@branches, branch, rest.symbols, id)
+          and spells(rest.symbols, (old unread).reversed()) {
+        found.has(id)
+      }
+    }
+  }
+
   decreases @branches.size - branch
 
   Branch { heads, next } = @branches[branch]
   found.extend(heads)
   part = unread.pop() else return
+  spec later = unread.reversed()
+  prove identical((old unread).reversed(), [part] + later)
 
   // allow(deep-input): each call goes down the trie, which has at most max_symbols levels.
   if next.get(:variable) is some(child) { @find_matches(child, edit unread, edit found) }
   if next.get(:named(part.name, part.arguments.size)) is some(child) {
     size_before = unread.size
     for argument in reverse part.arguments { unread.push(argument) }
+    prove identical(unread.reversed(), part.arguments.value + later)
     @find_matches(child, edit unread, edit found)
     unread.truncate(size_before)
   }
@@ -67,6 +117,13 @@ fn HeadIndex.find_matches(self, branch: Size, edit unread: List<Request>, edit f
 
 // Returns the ids of the heads that may overlap this one, in increasing order.
 pub fn HeadIndex.may_overlap(self, head: Pattern) -> List<Size> {
+  claim result.is_sorted()
+  claim every other: Pattern {
+    every id: Size {
+      if @holds(other, id) and share_a_request(other, head) { result.has(id) }
+    }
+  }
+
   var found = List<Size>()
   @find_overlaps(0, symbols_of(head), 0, edit found)
   found.sorted()
@@ -81,6 +138,15 @@ fn HeadIndex.find_overlaps(
   edit found: List<Size>,
 ) {
   claim terminates
+  claim every id in old found { found.has(id) }
+  claim every rest: Word {
+    every id: Size {
+      if leads_to(@branches, branch, rest.symbols, id) and agree(rest.symbols, unread, skips) {
+        found.has(id)
+      }
+    }
+  }
+
   decreases (@branches.size - branch, unread.size)
 
   Branch { heads, next } = @branches[branch]
@@ -112,8 +178,12 @@ fn Symbol.argument_count(self) -> Size {
 
 // The symbols that follow the first whole tree.
 fn after_tree(symbols: [Symbol]) -> [Symbol] {
+  claim result == after_trees(symbols, 1)
+
   var unfinished = 1
   for at, symbol in symbols {
+    invariant unfinished > 0 and after_trees(symbols[at..], unfinished) == after_trees(symbols, 1)
+
     unfinished += symbol.argument_count() - 1
     if unfinished == 0 { return symbols[at + 1..] }
   }
@@ -122,12 +192,16 @@ fn after_tree(symbols: [Symbol]) -> [Symbol] {
 }
 
 fn symbols_of(pattern: Pattern) -> List<Symbol> {
+  claim result == spelling(pattern)
+
   var symbols = List<Symbol>()
   add_symbols(pattern, edit symbols)
   symbols
 }
 
 fn add_symbols(pattern: Pattern, edit symbols: List<Symbol>) {
+  claim symbols == old symbols + spelling(pattern)
+
   match pattern {
     :variable(_) => symbols.push(:variable)
     :node(name, arguments) => {

@@ -18,6 +18,15 @@ pub spec fn fits(pattern: Pattern, bindings: Bindings, request: Request) -> Bool
   }
 }
 
+// Whether some meaning for its variables makes the pattern into the request.
+pub spec fn matches(pattern: Pattern, request: Request) -> Bool {
+  any bindings: Bindings { fits(pattern, bindings, request) }
+}
+
+pub spec fn share_a_request(first: Pattern, second: Pattern) -> Bool {
+  any request: Request { matches(first, request) and matches(second, request) }
+}
+
 // Returns what the variables have to stand for to make the pattern into the request, or none if
 // nothing would.
 pub fn bindings_for(pattern: Pattern, request: Request) -> Bindings? {
