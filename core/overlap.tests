@@ -52,3 +52,12 @@ test "a wide node that many variables stand for is only built once" {
   second = Pattern.parse("F({"?y, ".repeat(30_000)}?y)")
   expect common_request(first, second)?.depth == 3
 }
+
+test "the check on a class that contains itself refuses what isn't a cycle" {
+  // The variable is in the class of the first list, which holds the second, which holds it.
+  nodes: List<Node> = [:variable, :named("L", [2]), :named("L", [0])]
+  classes: List<Size> = [1, 1, 2]
+  expect is_cycle(nodes, classes, [1, 2]) and is_cycle(nodes, classes, [2, 1])
+  expect not is_cycle(nodes, classes, []) and not is_cycle(nodes, classes, [1])
+  expect not is_cycle(nodes, classes, [0]) and not is_cycle(nodes, [0, 1, 2], [1, 2])
+}

@@ -29,6 +29,10 @@ pub spec fn is_more_specific(first: Pattern, second: Pattern) -> Bool {
   is_case_of(first, second) and not is_case_of(second, first)
 }
 
+pub spec fn have_a_common_case(first: Pattern, second: Pattern) -> Bool {
+  any common: Pattern { is_case_of(common, first) and is_case_of(common, second) }
+}
+
 // Whether `general` matches every request that `specific` does.
 pub fn covers(general: Pattern, specific: Pattern) -> Bool {
   claim result == is_case_of(specific, general)

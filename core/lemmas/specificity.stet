@@ -77,14 +77,14 @@ spec fn composed(first: Parts, second: Parts) -> Parts {
   both
 }
 
-spec fn replaced(pattern: Pattern, parts: Parts) -> Pattern {
+pub spec fn replaced(pattern: Pattern, parts: Parts) -> Pattern {
   match pattern {
     :variable(name) => parts.get(name) else pattern
     :node(name, arguments) => :node(name, arguments.map(argument => replaced(argument, parts)))
   }
 }
 
-proof fn replacing_gives(general: Pattern, parts: Parts, specific: Pattern) {
+pub proof fn replacing_gives(general: Pattern, parts: Parts, specific: Pattern) {
   require becomes(general, parts, specific)
   claim replaced(general, parts) == specific
 
