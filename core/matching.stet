@@ -2,6 +2,9 @@
 
 import ./pattern { Pattern }
 import ./request { Request }
+import ./specificity { Parts, becomes, have_a_common_case, is_case_of }
+
+part lemmas/matching
 
 // What each variable of a rule stands for.
 pub type Bindings = Map<Text, Request>
@@ -24,7 +27,9 @@ pub spec fn matches(pattern: Pattern, request: Request) -> Bool {
 }
 
 pub spec fn share_a_request(first: Pattern, second: Pattern) -> Bool {
-  any request: Request { matches(first, request) and matches(second, request) }
+  any request: Request {
+    request.is_collision_free() and matches(first, request) and matches(second, request)
+  }
 }
 
 // Returns what the variables have to stand for to make the pattern into the request, or none if
@@ -62,27 +67,6 @@ fn bind(pattern: Pattern, request: Request, edit bindings: Bindings) -> Bool {
   }
 
   true
-}
-
-spec fn extends(larger: Bindings, smaller: Bindings) -> Bool {
-  every name, value in smaller { larger.get(name) is some(same) and same == value }
-}
-
-proof fn still_fits(pattern: Pattern, smaller: Bindings, larger: Bindings, request: Request) {
-  about fits(pattern, smaller, request), extends(larger, smaller)
-  claim if extends(larger, smaller) and fits(pattern, smaller, request) {
-    fits(pattern, larger, request)
-  }
-
-  if pattern is :node(_, arguments) and arguments.size == request.arguments.size {
-    prove every at, argument in arguments {
-      if extends(larger, smaller) and fits(argument, smaller, request.arguments[at]) {
-        fits(argument, larger, request.arguments[at])
-      }
-    } by {
-      still_fits(argument, smaller, larger, request.arguments[at])
-    }
-  }
 }
 
 // Replaces each variable with what it stands for. They all have to be bound.

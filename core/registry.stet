@@ -1,13 +1,13 @@
 // A set of rules in which every request has at most one best match.
 
 import ./head_index { HeadIndex }
-import ./matching { Bindings, bindings_for, fits }
+import ./matching { Bindings, bindings_for, fits, matches, share_a_request }
 import ./overlap { common_request }
 import ./pattern { Pattern }
 import ./request { Request }
 import ./rule { Rule }
 import ./search { Limits }
-import ./specificity { covers }
+import ./specificity { covers, is_more_specific }
 import ./tree { Tree }
 import ./unresolved { Unresolved }
 
@@ -16,6 +16,19 @@ pub type Registry<Provider: Owned> {
   pub readonly rules: List<Frozen<Rule<Provider>>>,
   // Its ids are positions in `rules`.
   heads: HeadIndex,
+}
+  claim every later, rule in @rules {
+    every earlier in 0..later { not are_ambiguous(@rules[earlier].head, rule.head) }
+  }
+  claim every at, rule in @rules { @heads.holds(rule.head, at) }
+
+// Whether some request matches both heads, and neither is strictly more specific.
+pub spec fn are_ambiguous(first: Pattern, second: Pattern) -> Bool {
+  share_a_request(first, second) and not are_ranked(first, second)
+}
+
+pub spec fn are_ranked(first: Pattern, second: Pattern) -> Bool {
+  is_more_specific(first, second) or is_more_specific(second, first)
 }
 
 // Both heads match `example`, in which "_" stands for anything, and neither is the better choice.
@@ -30,13 +43,44 @@ Overlap is Shown {
 // A rule whose head matches a request, and what its variables stand for there.
 pub data Choice<Provider: Owned> { rule: Frozen<Rule<Provider>>, bindings: Bindings }
 
-pub fn Registry.new() -> Registry<Provider> { Registry { rules: [], heads: HeadIndex() } }
+pub fn Registry.new() -> Registry<Provider> {
+  claim result.rules.is_empty()
+
+  Registry { rules: [], heads: HeadIndex() }
+}
 
 // Adds a rule. If it's refused, the registry is left as it was.
 pub fn Registry.add(edit self, take rule: Rule<Provider>) fails Overlap {
   claim if fails { identical(self, old self) }
 
-  for position in @heads.may_overlap(rule.head) {
+  // An accepted rule goes last, and the others stay as they were.
+  claim if succeeds {
+    @rules.size == old @rules.size + 1
+      and identical(@rules[..old @rules.size], old @rules)
+      and identical(@rules[old @rules.size].value, rule)
+  }
+
+  // A head that's ambiguous with any other is refused.
+  claim if any existing in old @rules { are_ambiguous(existing.head, rule.head) } { fails }
+
+  // No other head is. A refusal shows a request that both match, and names the earliest such rule.
+  claim if fails Overlap { existing, added, example } {
+    added == rule.head
+      and matches(existing, example)
+      and matches(added, example)
+      and not are_ranked(existing, added)
+      and any at, blamed in @rules {
+        blamed.head == existing
+          and every earlier in 0..at { not are_ambiguous(@rules[earlier].head, added) }
+      }
+  }
+
+  candidates = @heads.may_overlap(rule.head)
+  for done, position in candidates {
+    invariant every tried in candidates[..done] {
+      tried < @rules.size and not are_ambiguous(@rules[tried].head, rule.head)
+    }
+
     existing = @rules[position]
     if ambiguous_request(existing.head, rule.head) is some(example) {
       fail Overlap { existing: existing.head, added: rule.head, example }
@@ -49,6 +93,11 @@ pub fn Registry.add(edit self, take rule: Rule<Provider>) fails Overlap {
 
 // Returns a request that both heads match, unless one of them is strictly more specific.
 fn ambiguous_request(first: Pattern, second: Pattern) -> Request? {
+  claim if result is none { not are_ambiguous(first, second) }
+  claim if result is some(example) {
+    matches(first, example) and matches(second, example) and not are_ranked(first, second)
+  }
+
   if covers(first, second) != covers(second, first) { none } else { common_request(first, second) }
 }
 

@@ -2,6 +2,7 @@
 
 import sha256
 import ./names
+import ./pattern { Pattern }
 import ./syntax
 
 // The most of one request that a message shows, in bytes.
@@ -43,6 +44,25 @@ pub fn Request.parse(source: Str) -> Request fails syntax.SyntaxError {
 
 // A SHA-256 hash of the whole tree. Use it where you need a request as a Map's key.
 pub fn Request.fingerprint(self) -> Fingerprint { @hash }
+
+// Whether the parts of this request that have the same fingerprint are the same tree. Nobody has
+// found an exception to that for SHA-256, but no proof can rule one out.
+pub spec fn Request.is_collision_free(self) -> Bool {
+  every first in @parts() {
+    every second in @parts() {
+      if first == second { first.as_pattern() == second.as_pattern() }
+    }
+  }
+}
+
+// The request itself, and all that's inside it.
+pub spec fn Request.parts(self) -> [Request] {
+  [self] + @arguments.flat_map(argument => argument.parts())
+}
+
+pub spec fn Request.as_pattern(self) -> Pattern {
+  :node(@name, @arguments.map(argument => argument.as_pattern()))
+}
 
 fn fingerprint_of(name: Str, arguments: [Request]) -> Fingerprint {
   var hash = sha256.Sha256.new()
