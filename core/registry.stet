@@ -101,15 +101,42 @@ fn ambiguous_request(first: Pattern, second: Pattern) -> Request? {
   if covers(first, second) != covers(second, first) { none } else { common_request(first, second) }
 }
 
+// Whether this is one of the registry's rules, and is strictly more specific than each other one
+// whose head matches the request.
+pub spec fn Registry.prefers(self, rule: Frozen<Rule<Provider>>, request: Request) -> Bool {
+  (any own in @rules { identical(own, rule) }) and every rival in @rules {
+    if request.is_collision_free() and matches(rival.head, request) {
+      identical(rival, rule) or is_more_specific(rule.head, rival.head)
+    }
+  }
+}
+
+pub spec fn Registry.has_match(self, request: Request) -> Bool {
+  any rule in @rules { matches(rule.head, request) }
+}
+
 // Returns the most specific rule whose head matches the request, without looking at its premises.
 pub fn Registry.choose(self, request: Request) -> Choice<Provider>? {
+  claim (result is not none) == @has_match(request)
   claim if result is some(choice) {
-    fits(choice.rule.head, choice.bindings, request)
-      and any rule in @rules { identical(rule, choice.rule) }
+    fits(choice.rule.head, choice.bindings, request) and @prefers(choice.rule, request)
   }
 
   var best: Choice<Provider>? = none
-  for position in @heads.may_match(request) {
+  candidates = @heads.may_match(request)
+  for done, position in candidates {
+    invariant if best is some(choice) {
+      fits(choice.rule.head, choice.bindings, request)
+        and any own in @rules { identical(own, choice.rule) }
+    }
+
+    invariant every tried in candidates[..done] {
+      tried < @rules.size
+        and if matches(@rules[tried].head, request) {
+          best is some(choice) and not is_more_specific(@rules[tried].head, choice.rule.head)
+        }
+    }
+
     rule = @rules[position]
     bindings = bindings_for(rule.head, request) else continue
     if best is some(rival) and not covers(rival.rule.head, rule.head) { continue }
