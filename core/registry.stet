@@ -101,14 +101,16 @@ fn ambiguous_request(first: Pattern, second: Pattern) -> Request? {
   if covers(first, second) != covers(second, first) { none } else { common_request(first, second) }
 }
 
-// Whether this is one of the registry's rules, and is strictly more specific than each other one
-// whose head matches the request.
+// Whether this is one of the registry's rules, and matches the request, and is strictly more
+// specific than each other one that does.
 pub spec fn Registry.prefers(self, rule: Frozen<Rule<Provider>>, request: Request) -> Bool {
-  (any own in @rules { identical(own, rule) }) and every rival in @rules {
-    if request.is_collision_free() and matches(rival.head, request) {
-      identical(rival, rule) or is_more_specific(rule.head, rival.head)
+  (any own in @rules { identical(own, rule) })
+    and matches(rule.head, request)
+    and every rival in @rules {
+      if request.is_collision_free() and matches(rival.head, request) {
+        identical(rival, rule) or is_more_specific(rule.head, rival.head)
+      }
     }
-  }
 }
 
 pub spec fn Registry.has_match(self, request: Request) -> Bool {
@@ -150,5 +152,8 @@ pub fn Registry.choose(self, request: Request) -> Choice<Provider>? {
 // premise can't be met, a less specific rule isn't tried.
 pub fn Registry.resolve(self, request: Request, limits: Limits = Limits {}) -> Tree<Provider>
     fails Unresolved {
+  claim terminates
+  claim if succeeds { result.answers(self, request, limits) }
+
   search.resolve(self, request, limits)
 }

@@ -20,6 +20,12 @@ pub type Request {
   pub readonly depth: Int,
   hash: Fingerprint,
 }
+  claim every argument in @arguments { argument.depth < @depth }
+  claim if @arguments.is_empty() {
+    @depth == 1
+  } else {
+    any argument in @arguments { argument.depth + 1 == @depth }
+  }
 
 Request is Equal {
   fn equals(self, other: Request) -> Bool { @hash == other.hash }

@@ -5,7 +5,7 @@ import graph
 import ./matching { fill }
 import ./registry { Registry }
 import ./request { Fingerprint, Request }
-import ./tree { Step, Tree, arrange, needs_of }
+import ./tree { Step, Tree, arrange, have_different_requests, needs_of }
 import ./unresolved { Reason, Unresolved }
 
 // Rules can compute anything, so no test can tell whether a growing request will ever stop. These
@@ -55,6 +55,15 @@ spec fn Search.is_sound(self, current: Size?) -> Bool {
     }
 }
 
+// Each request has one step, which has the best rule for it and is within the limits.
+spec fn Search.is_faithful(self, registry: Registry<Provider>) -> Bool {
+  @steps.size <= @limits.max_requests and every at, step in @steps {
+    @positions.get(step.request.fingerprint()) == at
+      and registry.prefers(step.rule, step.request)
+      and step.request.depth <= @root_depth + @limits.max_growth
+  }
+}
+
 // Whether `last` is the last open step before `end`, or is none and there isn't one.
 spec fn is_last_open(visits: [Visit], last: Size?, end: Int) -> Bool {
   end <= visits.size
@@ -76,12 +85,13 @@ pub fn resolve<Provider: Owned>(
   limits: Limits,
 ) -> Tree<Provider> {
   claim terminates
-  claim if succeeds { result.steps[result.root].request == request }
+  claim if succeeds { result.answers(registry, request, limits) }
 
   var search = Search<Provider> { limits, root_depth: request.depth }
   var current: Size? = search.open(registry, request, none)
   while current is some(position) {
     invariant search.is_sound(current) and search.steps.size > 0
+    invariant search.is_faithful(registry)
     decreases (search.limits.max_requests - search.steps.size, search.work_left())
 
     current = search.advance(registry, position)
@@ -93,8 +103,8 @@ pub fn resolve<Provider: Owned>(
 // Takes up a step's next premise, or closes the step if it has no more. Returns the step to work on
 // next, if any.
 fn Search.advance(edit self, registry: Registry<Provider>, current: Size) -> Size? {
-  proved require @is_sound(current)
-  claim if succeeds { @is_sound(result) }
+  proved require @is_sound(current) and @is_faithful(registry)
+  claim if succeeds { @is_sound(result) and @is_faithful(registry) }
   claim if succeeds {
     @steps.size == old @steps.size and @work_left() < (old self).work_left()
       or old @steps.size < @steps.size <= @limits.max_requests
@@ -174,8 +184,8 @@ fn Search.path_to(self, last: Size?) -> List<Size> {
 // This can still find a forbidden cycle. If A needs Lazy(B) and then B, and B needs A, the search
 // first reaches B by a permitted cycle, and then shares that step without going around again.
 fn Search.tree(self) -> Tree<Provider> {
-  proved require @is_sound(none) and @steps.size > 0
-  claim if succeeds { result.steps[result.root].request == @steps[0].request }
+  proved require @is_sound(none) and @steps.size > 0 and have_different_requests(@steps)
+  claim if succeeds { result.is_made_of(@steps) }
 
   needs = needs_of(@steps)
   component_of = needs.strongly_connected_components().labels

@@ -3,8 +3,10 @@
 import graph { Graph }
 import ./matching { Bindings, fits }
 import ./pattern { Pattern }
+import ./registry { Registry }
 import ./request { Request }
 import ./rule { Rule }
+import ./search { Limits }
 
 // Deeper lines of an outline give their level as a number, or a long chain would be mostly spaces.
 const max_indent = 32
@@ -26,6 +28,27 @@ pub type Tree<Provider: Owned> { pub readonly steps: List<Step<Provider>>, pub r
   where is_buildable(steps)
   claim @root < @steps.size
   claim every step in @steps { step.is_complete() and step.follows_its_rule(@steps) }
+  claim have_different_requests(@steps)
+
+// Whether this is the tree for the request, with the registry's best rule at each step, and is
+// within the limits. The claims on Tree say the rest.
+pub spec fn Tree.answers(
+  self,
+  registry: Registry<Provider>,
+  request: Request,
+  limits: Limits,
+) -> Bool {
+  @steps[@root].request == request and @steps.size <= limits.max_requests and every step in @steps {
+    registry.prefers(step.rule, step.request)
+      and step.request.depth <= request.depth + limits.max_growth
+  }
+}
+
+pub spec fn have_different_requests<Provider: Owned>(steps: [Step<Provider>]) -> Bool {
+  every later, step in steps {
+    every earlier in 0..later { steps[earlier].request != step.request }
+  }
+}
 
 // Whether each premise that doesn't come before its step is one that's allowed to. Any cycle has
 // such a premise, so this rules out the forbidden ones.
@@ -67,16 +90,26 @@ spec fn asks_for(premise: Pattern, bindings: Bindings, request: Request) -> Bool
   any made: Request { fits(premise, bindings, made) and made == request }
 }
 
+// Whether the tree has these steps' requests and rules, with the first as its root.
+pub spec fn Tree.is_made_of(self, steps: [Step<Provider>]) -> Bool {
+  @steps.size == steps.size and @steps[@root].request == steps[0].request and every step in @steps {
+    any original in steps {
+      identical(step.request, original.request) and identical(step.rule, original.rule)
+    }
+  }
+}
+
 // Makes a tree of the steps at the positions in `order`, which has each of them once. The first of
 // `steps` is the root.
 pub fn arrange<Provider: Owned>(steps: [Step<Provider>], order: [u32]) -> Tree<Provider> {
+  proved require order.size == steps.size and have_different_requests(steps)
   proved require steps.size > 0 and every position in order { position < steps.size }
   proved require every position in 0..steps.size {
     any at in 0..order.size { order[at] == position }
   }
 
   proved require every step in steps { step.is_complete() and step.follows_its_rule(steps) }
-  claim result.steps[result.root].request == steps[0].request
+  claim result.is_made_of(steps)
 
   var new_positions = List<Size>.filled(steps.size, 0)
   for new_position, position in order {
@@ -90,6 +123,10 @@ pub fn arrange<Provider: Owned>(steps: [Step<Provider>], order: [u32]) -> Tree<P
   prove every position in 0..steps.size {
     new_positions[position] < order.size and order[new_positions[position]] == position
   }
+
+  // There are only as many places as steps, so none is there twice.
+  proof pigeonhole_in_range(new_positions, place => place, 0, order.size)
+  prove every place, position in order { new_positions[position] == place }
 
   arranged = order.map(position => {
     step = steps[position]
