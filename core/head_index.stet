@@ -75,6 +75,7 @@ pub fn HeadIndex.may_match(self, request: Request) -> List<Size> {
   }
 
   var unread: List<Request> = [request], found = List<Size>()
+  prove identical(unread.reversed(), [request])
   @find_matches(0, edit unread, edit found)
   found
 }
@@ -85,13 +86,8 @@ fn HeadIndex.find_matches(self, branch: Size, edit unread: List<Request>, edit f
   claim terminates
   claim identical(unread, old unread)
   claim every id in old found { found.has(id) }
-  claim every rest: Word {
-    every id: Size {
-      if leads_to(@branches, branch, rest.symbols, id)
-          and spells(rest.symbols, (old unread).reversed()) {
-        found.has(id)
-      }
-    }
+  claim every id: Size {
+    if is_offered(@branches, branch, (old unread).reversed(), id) { found.has(id) }
   }
 
   decreases @branches.size - branch
@@ -101,6 +97,7 @@ fn HeadIndex.find_matches(self, branch: Size, edit unread: List<Request>, edit f
   part = unread.pop() else return
   spec later = unread.reversed()
   prove identical((old unread).reversed(), [part] + later)
+  proof leads_on(@branches, branch, part, later)
 
   // allow(deep-input): each call goes down the trie, which has at most max_symbols levels.
   if next.get(:variable) is some(child) { @find_matches(child, edit unread, edit found) }

@@ -20,6 +20,9 @@ pub type Request {
   pub readonly depth: Int,
   hash: Fingerprint,
 }
+  // Without this, a claim that "some request" has a given fingerprint could be met by a made-up
+  // one.
+  claim @hash == fingerprint_of(@name, @arguments.value)
   claim every argument in @arguments { argument.depth < @depth }
   claim if @arguments.is_empty() {
     @depth == 1

@@ -45,3 +45,12 @@ test "a request can be far deeper than the stack" {
   for _ in 0..100_000 { request = Request("S", [request]) }
   expect "{request}" == "S(".repeat(100_000) + "Z" + ")".repeat(100_000)
 }
+
+test "a fingerprint covers the name's size, the name and each argument's fingerprint" {
+  leaf = Request("größe")
+  expect leaf.fingerprint() == sha256.sha256(concat([u64(7).be_bytes(), "größe"]))
+
+  inner = leaf.fingerprint()
+  expect Request("f", [leaf, leaf]).fingerprint()
+    == sha256.sha256(concat([u64(1).be_bytes(), "f", inner, inner]))
+}

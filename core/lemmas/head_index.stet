@@ -127,6 +127,43 @@ spec fn spells(symbols: [Symbol], requests: [Request]) -> Bool {
   }
 }
 
+// Whether some symbols that spell the requests lead from this branch to the id.
+spec fn is_offered(branches: [Branch], branch: Int, requests: [Request], id: Size) -> Bool {
+  any word: Word {
+    leads_to(branches, branch, word.symbols, id) and spells(word.symbols, requests)
+  }
+}
+
+proof fn offered_by(
+  branches: [Branch],
+  branch: Int,
+  symbols: [Symbol],
+  requests: [Request],
+  id: Size,
+) {
+  about leads_to(branches, branch, symbols, id), spells(symbols, requests)
+  claim if leads_to(branches, branch, symbols, id) and spells(symbols, requests) {
+    is_offered(branches, branch, requests, id)
+  }
+
+  word = Word { symbols }
+  prove leads_to(branches, branch, word.symbols, id) == leads_to(branches, branch, symbols, id)
+}
+
+// What's offered is at this branch, or by way of a variable, or by way of the next part's name.
+proof fn leads_on(branches: [Branch], branch: Size, part: Request, later: [Request]) {
+  require branch < branches.size
+  claim every id: Size {
+    if is_offered(branches, branch, [part] + later, id) {
+      branches[branch].heads.has(id)
+        or branches[branch].next.get(:variable) is some(child)
+          and is_offered(branches, child, later, id)
+        or branches[branch].next.get(:named(part.name, part.arguments.size)) is some(child)
+          and is_offered(branches, child, part.arguments.value + later, id)
+    }
+  }
+}
+
 proof fn fit_is_spelled(
   pattern: Pattern,
   bindings: Bindings,
