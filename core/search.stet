@@ -2,11 +2,13 @@
 // so a chain can be longer than the stack would allow.
 
 import graph
-import ./matching { fill }
+import ./matching { fill, fits }
 import ./registry { Registry }
 import ./request { Fingerprint, Request }
-import ./tree { Step, Tree, arrange, have_different_requests, needs_of }
-import ./unresolved { Reason, Unresolved }
+import ./tree { Step, Tree, arrange, asks_for, have_different_requests, needs_of }
+import ./unresolved { Reason, Requests, Unresolved, is_chain_from }
+
+part lemmas/search
 
 // Rules can compute anything, so no test can tell whether a growing request will ever stop. These
 // say when to give up.
@@ -20,6 +22,7 @@ pub data Limits {
 
 type Search<Provider: Owned> {
   limits: Limits,
+  root: ProofOnly<Request>,
   root_depth: Int,
   // In the order that their requests first came up.
   steps: List<Step<Provider>> = [],
@@ -41,44 +44,6 @@ type Visit {
   is_open: Bool = true,
 }
 
-// Every step follows its rule so far, and is complete once it's closed. The open steps are just
-// `current` and its ancestors.
-spec fn Search.is_sound(self, current: Size?) -> Bool {
-  (every step in @steps { step.follows_its_rule(@steps) })
-    and (every at, visit in @visits { visit.is_open or @steps[at].is_complete() })
-    and (every key, at in @positions {
-      at < @steps.size and @steps[at].request.fingerprint() == key
-    })
-    and is_last_open(@visits, current, @visits.size)
-    and every at, visit in @visits {
-      if visit.is_open { is_last_open(@visits, visit.parent, at) }
-    }
-}
-
-// Each request has one step, which has the best rule for it and is within the limits.
-spec fn Search.is_faithful(self, registry: Registry<Provider>) -> Bool {
-  @steps.size <= @limits.max_requests and every at, step in @steps {
-    @positions.get(step.request.fingerprint()) == at
-      and registry.prefers(step.rule, step.request)
-      and step.request.depth <= @root_depth + @limits.max_growth
-  }
-}
-
-// Whether `last` is the last open step before `end`, or is none and there isn't one.
-spec fn is_last_open(visits: [Visit], last: Size?, end: Int) -> Bool {
-  end <= visits.size
-    and (if last is some(at) { at < end and visits[at].is_open })
-    and every other in 0..end {
-      if visits[other].is_open { last is some(at) and other <= at }
-    }
-}
-
-// The premises that haven't been taken up, and the steps that haven't been closed.
-spec fn Search.work_left(self) -> Int {
-  @steps.sum(step => max(step.rule.premises.size - step.premises.size, 0))
-    + @visits.count(visit => visit.is_open)
-}
-
 pub fn resolve<Provider: Owned>(
   registry: Registry<Provider>,
   request: Request,
@@ -86,25 +51,35 @@ pub fn resolve<Provider: Owned>(
 ) -> Tree<Provider> {
   claim terminates
   claim if succeeds { result.answers(registry, request, limits) }
+  claim if fails Unresolved { reason, chain } {
+    is_chain_from(registry, request, chain) and reason.is_true_of(chain, registry, limits)
+  }
 
-  var search = Search<Provider> { limits, root_depth: request.depth }
+  var search = Search<Provider> { limits, root: proof_only(request), root_depth: request.depth }
   var current: Size? = search.open(registry, request, none)
   while current is some(position) {
     invariant search.is_sound(current) and search.steps.size > 0
-    invariant search.is_faithful(registry)
+    invariant search.is_faithful(registry) and search.knows_its_permits()
+    invariant search.descends_from(request, registry)
     decreases (search.limits.max_requests - search.steps.size, search.work_left())
 
     current = search.advance(registry, position)
   }
 
-  search.tree()
+  search.tree(proof_only(registry))
 }
 
 // Takes up a step's next premise, or closes the step if it has no more. Returns the step to work on
 // next, if any.
 fn Search.advance(edit self, registry: Registry<Provider>, current: Size) -> Size? {
   proved require @is_sound(current) and @is_faithful(registry)
+  proved require @descends_from(@root, registry) and @knows_its_permits()
   claim if succeeds { @is_sound(result) and @is_faithful(registry) }
+  claim if succeeds { @descends_from(@root, registry) and @knows_its_permits() }
+  claim if fails Unresolved { reason, chain } {
+    is_chain_from(registry, @root, chain) and reason.is_true_of(chain, registry, @limits)
+  }
+
   claim if succeeds {
     @steps.size == old @steps.size and @work_left() < (old self).work_left()
       or old @steps.size < @steps.size <= @limits.max_requests
@@ -119,8 +94,13 @@ fn Search.advance(edit self, registry: Registry<Provider>, current: Size) -> Siz
   }
 
   request = fill(premise, step.bindings)
+  proof premise_is_needed(registry, step, step.premises.size, request)
   if @positions.get(request.fingerprint()) is some(known) {
-    if @closes_forbidden_cycle(current, known) { fail @stopped(:circular, current, request) }
+    if @closes_forbidden_cycle(current, known) {
+      proof cycle_is_forbidden(self, registry, current, known, request)
+      fail @stopped(:circular, current, request)
+    }
+
     @steps[current].premises.push(known)
     return current
   }
@@ -139,8 +119,14 @@ fn Search.closes_forbidden_cycle(self, current: Size, known: Size) -> Bool {
 
 // Adds a step for a request that hasn't come up before, and returns its position.
 fn Search.open(edit self, registry: Registry<Provider>, request: Request, parent: Size?) -> Size {
-  proved require if parent is some(earlier) { earlier < @steps.size }
+  proved require @is_faithful(registry) and @descends_from(@root, registry)
+  proved require @calls_for(parent, request, @root, registry)
+  proved require not @positions.has(request.fingerprint())
+  claim if fails Unresolved { reason, chain } {
+    is_chain_from(registry, @root, chain) and reason.is_true_of(chain, registry, @limits)
+  }
 
+  proof steps_are_counted(self, registry, @root, request)
   if @exceeded_limit(request) is some(reason) { fail @stopped(reason, parent, request) }
   choice = registry.choose(request) else fail @stopped(:missing, parent, request)
   position = @steps.size
@@ -160,6 +146,10 @@ fn Search.exceeded_limit(self, next: Request) -> Reason? {
 }
 
 fn Search.stopped(self, reason: Reason, parent: Size?, request: Request) -> Unresolved {
+  claim result.reason == reason and any path: List<Size> {
+    @is_path_to(parent, path) and identical(result.chain, @requests_at(path) + [request])
+  }
+
   Unresolved {
     reason,
     chain: @path_to(parent).map(position => @steps[position].request) + [request],
@@ -168,8 +158,16 @@ fn Search.stopped(self, reason: Reason, parent: Size?, request: Request) -> Unre
 
 // The positions of the steps that led to this one, from the root to the step itself.
 fn Search.path_to(self, last: Size?) -> List<Size> {
+  claim @is_path_to(last, result)
+
   var path = List<Size>(), next = last
   while next is some(position) {
+    invariant if path.is_empty() { next == last } else { last == path[0] }
+    invariant every at, step in path {
+      step < @visits.size
+        and @visits[step].parent == if at + 1 < path.size { some(path[at + 1]) } else { next }
+    }
+
     decreases if next is some(at) { at + 1 } else { 0 }
 
     path.push(position)
@@ -183,9 +181,13 @@ fn Search.path_to(self, last: Size?) -> List<Size> {
 //
 // This can still find a forbidden cycle. If A needs Lazy(B) and then B, and B needs A, the search
 // first reaches B by a permitted cycle, and then shares that step without going around again.
-fn Search.tree(self) -> Tree<Provider> {
+fn Search.tree(self, registry: ProofOnly<Registry<Provider>>) -> Tree<Provider> {
   proved require @is_sound(none) and @steps.size > 0 and have_different_requests(@steps)
+  proved require @is_faithful(registry) and @descends_from(@root, registry)
   claim if succeeds { result.is_made_of(@steps) }
+  claim if fails Unresolved { reason, chain } {
+    is_chain_from(registry, @root, chain) and reason.is_true_of(chain, registry, @limits)
+  }
 
   needs = needs_of(@steps)
   component_of = needs.strongly_connected_components().labels
@@ -194,15 +196,38 @@ fn Search.tree(self) -> Tree<Provider> {
     not (is_on_cycle and @steps[from].rule.permits_cycles)
   })
 
-  order = needs_first.reverse_toposort() catch graph.Cycle(cycle) { fail @circular(cycle.nodes) }
+  order = needs_first.reverse_toposort() catch graph.Cycle(cycle) {
+    fail @circular(registry, cycle.nodes)
+  }
+
   arrange(@steps, order)
 }
 
 // Reports a cycle by a chain that enters it at its earliest step, since the path to that one can't
 // pass through any of the others.
-fn Search.circular(self, cycle: [u32]) -> Unresolved {
+fn Search.circular(self, registry: ProofOnly<Registry<Provider>>, cycle: [u32]) -> Unresolved {
+  proved require @is_sound(none) and @is_faithful(registry) and @descends_from(@root, registry)
+  claim is_chain_from(registry, @root, result.chain)
+  claim result.reason.is_true_of(result.chain, registry, @limits)
+
   entry = cycle.find_min_by(position => position) else panic("a cycle has a step")
-  var path = @path_to(Int(cycle[entry]))
-  for turn in 1..=cycle.size { path.push(cycle[(entry + turn) % cycle.size]) }
-  Unresolved { reason: :circular, chain: path.map(position => @steps[position].request) }
+  var around = List<Size>()
+  for turn in 0..=cycle.size { around.push(cycle[(entry + turn) % cycle.size]) }
+  if not is_forbidden_cycle(@steps, around) {
+    panic("a cycle that's left has no rule that permits it")
+  }
+
+  lead = @path_to(@visits[around[0]].parent)
+  proof lap_is_real(self, registry, lead, around)
+  Unresolved { reason: :circular, chain: (lead + around).map(position => @steps[position].request) }
+}
+
+// Whether the path ends where it began, and each step has the next as a premise but doesn't permit
+// cycles.
+fn is_forbidden_cycle<Provider: Owned>(steps: [Step<Provider>], path: [Size]) -> Bool {
+  path.size > 1 and path[0] == path[path.size - 1] and every at in 1..path.size {
+    steps.get(path[at - 1]) is some(step)
+      and step.premises.has(path[at])
+      and not step.rule.permits_cycles
+  }
 }

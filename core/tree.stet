@@ -86,7 +86,7 @@ pub spec fn Step.follows_its_rule(self, steps: [Step<Provider>]) -> Bool {
 }
 
 // A shared step has a request that's equal to the one that the premise made.
-spec fn asks_for(premise: Pattern, bindings: Bindings, request: Request) -> Bool {
+pub spec fn asks_for(premise: Pattern, bindings: Bindings, request: Request) -> Bool {
   any made: Request { fits(premise, bindings, made) and made == request }
 }
 

@@ -1,6 +1,8 @@
 // Why a request has no tree.
 
+import ./registry { Registry }
 import ./request { Request }
+import ./search { Limits }
 
 // How many requests a message shows from the start of a chain that ran into a limit.
 const opening_size = 5
@@ -18,6 +20,56 @@ pub type Reason =
   | growing(Size)
   // The chain's last request would have been one more than this `max_requests`.
   | too_many(Size)
+
+// Whether the chain starts at the request, and each link is a premise of the one before.
+pub spec fn is_chain_from<Provider: Owned>(
+  registry: Registry<Provider>,
+  request: Request,
+  chain: [Request],
+) -> Bool {
+  chain.size > 0
+    and identical(chain[0], request)
+    and every at in 1..chain.size { registry.needs(chain[at - 1], chain[at]) }
+}
+
+pub spec fn Reason.is_true_of<Provider: Owned>(
+  self,
+  chain: [Request],
+  registry: Registry<Provider>,
+  limits: Limits,
+) -> Bool {
+  last = chain.last() else return false
+  match self {
+    :missing => not registry.has_match(last)
+    :circular => any start in 0..chain.size - 1 {
+      chain[start] == last
+        and every at in start..chain.size - 1 { registry.forbids_cycles_at(chain[at]) }
+    }
+    :growing(limit) => limit == limits.max_growth and last.depth > chain[0].depth + limit
+    :too_many(limit) => limit == limits.max_requests and any others: Requests {
+      others.all.size == limit and others.come_from(chain[0], registry) and not others.has(last)
+    }
+  }
+}
+
+pub spec data Requests { all: List<Request> }
+
+pub spec fn Requests.has(self, request: Request) -> Bool {
+  any own in @all { own == request }
+}
+
+// Whether these are all different, and each is the root or is needed by an earlier one.
+pub spec fn Requests.come_from<Provider: Owned>(
+  self,
+  root: Request,
+  registry: Registry<Provider>,
+) -> Bool {
+  every at, request in @all {
+    (every earlier in 0..at { @all[earlier] != request })
+      and (identical(request, root)
+        or any earlier in 0..at { registry.needs(@all[earlier], request) })
+  }
+}
 
 Unresolved is Shown {
   fn text(self) -> Text {
