@@ -9,6 +9,14 @@ pub const max_nesting = 1_000
 
 pub type Pattern = variable(Text) | node(Text, List<Pattern>)
 
+// Whether the pattern has a variable with this name.
+pub spec fn Pattern.mentions(self, variable: Text) -> Bool {
+  match self {
+    :variable(name) => name == variable
+    :node(_, arguments) => any argument in arguments { argument.mentions(variable) }
+  }
+}
+
 Pattern is Shown {
   fn text(self) -> Text {
     match self {

@@ -13,6 +13,11 @@ pub type Rule<Provider: Owned> {
   // before theirs have been built, as a pointer or a lazy value is.
   pub readonly permits_cycles: Bool,
 }
+  claim every premise in @premises {
+    every name: Text {
+      if premise.mentions(name) { @head.mentions(name) }
+    }
+  }
 
 // A variable that only a premise has is refused, since nothing would say what it stands for.
 pub type InvalidRule = unbound_variable(Text) | too_deep
@@ -32,10 +37,27 @@ pub fn Rule.new(
   take premises: List<Pattern> = [],
   permits_cycles: Bool = false,
 ) -> Rule<Provider> fails InvalidRule {
+  claim if succeeds {
+    identical(result.provider, provider)
+      and result.head == head
+      and result.premises == premises
+      and result.permits_cycles == permits_cycles
+  }
+
+  claim if fails :unbound_variable(name) {
+    not head.mentions(name) and any premise in premises { premise.mentions(name) }
+  }
+
   var bound = Set<Text>(), used = Set<Text>()
   {
     add_variables(head, edit bound)
-    for premise in premises { add_variables(premise, edit used) }
+    for done, premise in premises {
+      invariant every name: Text {
+        used.has(name) == any earlier in premises[..done] { earlier.mentions(name) }
+      }
+
+      add_variables(premise, edit used)
+    }
   } catch TooDeep(_) {
     fail InvalidRule.too_deep
   }
@@ -59,6 +81,11 @@ pub fn Rule.parse(
 
 fn add_variables(pattern: Pattern, edit names: Set<Text>) {
   max_depth max_nesting
+  claim if succeeds {
+    every name: Text {
+      names.has(name) == ((old names).has(name) or pattern.mentions(name))
+    }
+  }
 
   match pattern {
     :variable(name) => names.add(name)

@@ -14,3 +14,6 @@ test "a pattern that's built in code has the same limit as one that's read" {
   expect Rule.new(1, nested(1_001)) fails InvalidRule.too_deep
   expect Rule.new(1, nested(1), [nested(1_001)]) fails InvalidRule.too_deep
 }
+
+expect "{InvalidRule.unbound_variable("a b")}" == `?"a b" is in a premise but not in the head`
+expect "{InvalidRule.too_deep}" == "a pattern is nested more than 1000 levels deep"

@@ -87,3 +87,18 @@ spec fn pattern_for(value: Request, whole: Request) -> Pattern {
   at = whole.parts().find_where(part => part == value) else return value.as_pattern()
   whole.parts()[at].as_pattern()
 }
+
+pub proof fn fit_binds(pattern: Pattern, bindings: Bindings, request: Request, name: Text) {
+  about fits(pattern, bindings, request), pattern.mentions(name)
+  claim if fits(pattern, bindings, request) and pattern.mentions(name) { bindings.has(name) }
+
+  if pattern is :node(_, arguments) and arguments.size == request.arguments.size {
+    prove every at, argument in arguments {
+      if fits(argument, bindings, request.arguments[at]) and argument.mentions(name) {
+        bindings.has(name)
+      }
+    } by {
+      fit_binds(argument, bindings, request.arguments[at], name)
+    }
+  }
+}
