@@ -56,3 +56,8 @@ test "text can nest a thousand levels and no more" {
   expect "{parse_pattern(nested(1_000))}" == nested(1_000)
   expect parse_request(nested(each(1_001, 100_000))) fails SyntaxError { offset: 2_000, .. }
 }
+
+test "a mistake's message quotes the text" {
+  error = SyntaxError { source: `L("a`, offset: 2, message: "expected a name" }
+  expect "{error}" == `expected a name at byte 2 of "L(\"a"`
+}

@@ -53,6 +53,12 @@ pub spec fn have_different_requests<Provider: Owned>(steps: [Step<Provider>]) ->
 // Whether each premise that doesn't come before its step is one that's allowed to. Any cycle has
 // such a premise, so this rules out the forbidden ones.
 fn is_buildable<Provider: Owned>(steps: [Step<Provider>]) -> Bool {
+  claim if result {
+    every at, step in steps {
+      step.rule.permits_cycles or every premise in step.premises { premise < at }
+    }
+  }
+
   var late = List<(Size, Size)>()
   for at, step in steps {
     for premise in step.premises {
@@ -65,6 +71,18 @@ fn is_buildable<Provider: Owned>(steps: [Step<Provider>]) -> Bool {
   if late.is_empty() { return true }
   component_of = needs_of(steps).strongly_connected_components().labels
   late.all(((step, premise)) => component_of[step] == component_of[premise])
+}
+
+// A path of premises ends at an earlier step, and so isn't a cycle, unless a rule on it permits
+// one.
+pub proof fn every_cycle_is_permitted<Provider: Owned>(tree: Tree<Provider>, path: [Size]) {
+  require path.size > 1, every position in path { position < tree.steps.size }
+  require every at in 1..path.size { tree.steps[path[at - 1]].premises.has(path[at]) }
+  claim path[path.size - 1] < path[0]
+    or any position in path { tree.steps[position].rule.permits_cycles }
+  decreases path.size
+
+  if path.size > 2 { every_cycle_is_permitted(tree, path[1..]) }
 }
 
 // The graph with an edge from each step to each of its premises.

@@ -58,3 +58,13 @@ test "permitting cycles doesn't permit growth" {
   registry = registry_of(["wrap*: F(?a) <- F(L(?a))"])
   expect failure(registry, "F(A)")?.reason == :growing(1_000)
 }
+
+test "a message only leaves out part of a chain if that's two requests or more" {
+  registry = registry_of(["next: S(?n) <- ?n"])
+  request = "S(S(S(S(S(S(S(Z)))))))"
+  whole = failure(registry, request, Limits { max_requests: 6 }) else panic("it was resolved")
+  expect "{whole}".ends_with("S(S(S(Z))) -> S(S(Z)) -> S(Z)")
+
+  cut = failure(registry, request, Limits { max_requests: 7 }) else panic("it was resolved")
+  expect "{cut}".ends_with("S(S(S(Z))) -> (2 more) -> Z")
+}
