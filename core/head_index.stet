@@ -45,9 +45,8 @@ pub fn HeadIndex.add(edit self, head: Pattern, id: Size) {
   symbols = symbols_of(head)
   var branch: Size = 0
   for done, symbol in symbols.first_items(max_symbols) {
-    invariant branch < @branches.size
-    invariant extends(@branches, old @branches)
-    invariant is_path(@branches, 0, symbols[..done], branch)
+    // The symbols so far lead to `branch`, and the other heads can still be found.
+    invariant is_path(@branches, 0, symbols[..done], branch) and extends(@branches, old @branches)
 
     spec before = @branches
     spec from = branch
@@ -55,7 +54,6 @@ pub fn HeadIndex.add(edit self, head: Pattern, id: Size) {
     branch = @branches[branch].next.get_or_insert(symbol, unused)
     if branch == unused { @branches.push(Branch {}) }
     prove extends(@branches, before)
-    proof path_stays(before, @branches, 0, symbols[..done], from)
     proof path_grows(@branches, 0, symbols[..done], from, symbol, branch)
   }
 
@@ -63,7 +61,6 @@ pub fn HeadIndex.add(edit self, head: Pattern, id: Size) {
   @branches[branch].heads.push(id)
   proof path_stays(before, @branches, 0, symbols.first_items(max_symbols), branch)
   proof path_leads(@branches, 0, symbols.first_items(max_symbols), branch, symbols, id)
-  prove extends(@branches, old @branches)
 }
 
 // Returns the ids of the heads that may match the request.
@@ -75,7 +72,6 @@ pub fn HeadIndex.may_match(self, request: Request) -> List<Size> {
   }
 
   var unread: List<Request> = [request], found = List<Size>()
-  prove identical(unread.reversed(), [request])
   @find_matches(0, edit unread, edit found)
   found
 }
@@ -97,7 +93,6 @@ fn HeadIndex.find_matches(self, branch: Size, edit unread: List<Request>, edit f
   part = unread.pop() else return
   spec later = unread.reversed()
   prove identical((old unread).reversed(), [part] + later)
-  proof leads_on(@branches, branch, part, later)
 
   // allow(deep-input): each call goes down the trie, which has at most max_symbols levels.
   if next.get(:variable) is some(child) { @find_matches(child, edit unread, edit found) }

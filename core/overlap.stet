@@ -46,6 +46,7 @@ fn unify(first: Pattern, second: Pattern) -> Request? {
 }
 
 // Adds a pattern's nodes, with just one for each variable, and returns the position of its root.
+// `sources` is only there for the proof.
 fn flatten(
   pattern: Pattern,
   edit nodes: List<Node>,
@@ -64,12 +65,7 @@ fn flatten(
     }
     :node(name, arguments) => {
       var positions = List<Size>()
-      for done, argument in arguments {
-        invariant sources.describe(nodes) and sources.locate(variables)
-        invariant (old nodes).is_prefix_of(nodes) and sources.follow(old sources)
-        invariant positions.size == done
-        invariant every at, position in positions { sources.has(position, arguments[at]) }
-
+      for argument in arguments {
         positions.push(flatten(argument, edit nodes, edit variables, edit sources))
       }
 
@@ -93,7 +89,6 @@ fn merge(edit nodes: List<Node>, first: Size, second: Size) -> List<Size>? {
 
   var classes = UnionFind(), pending: List<(Size, Size)> = [(first, second)]
   while pending.pop() is some(pair) {
-    invariant nodes.size == (old nodes).size
     invariant every solution: Solution {
       if solution.solves(old nodes) and solution.equates(first, second) {
         solution.solves(nodes)

@@ -59,8 +59,11 @@ pub fn resolve<Provider: Owned>(
   var current: Size? = search.open(registry, request, none)
   while current is some(position) {
     invariant search.is_sound(current) and search.steps.size > 0
-    invariant search.is_faithful(registry) and search.knows_its_permits()
-    invariant search.descends_from(request, registry)
+
+    // These are what make the tree, or the chain that it stops with, the right one.
+    invariant search.is_faithful(registry)
+      and search.knows_its_permits()
+      and search.descends_from(request, registry)
     decreases (search.limits.max_requests - search.steps.size, search.work_left())
 
     current = search.advance(registry, position)

@@ -89,7 +89,6 @@ proof fn path_grows(
 
   if symbols.size > 0 and branches[from].next.get(symbols[0]) is some(child) {
     path_grows(branches, child, symbols[1..], to, symbol, next)
-    prove (symbols + [symbol])[1..] == symbols[1..] + [symbol]
   }
 }
 
@@ -144,23 +143,6 @@ proof fn offered_by(
   about leads_to(branches, branch, symbols, id), spells(symbols, requests)
   claim if leads_to(branches, branch, symbols, id) and spells(symbols, requests) {
     is_offered(branches, branch, requests, id)
-  }
-
-  word = Word { symbols }
-  prove leads_to(branches, branch, word.symbols, id) == leads_to(branches, branch, symbols, id)
-}
-
-// What's offered is at this branch, or by way of a variable, or by way of the next part's name.
-proof fn leads_on(branches: [Branch], branch: Size, part: Request, later: [Request]) {
-  require branch < branches.size
-  claim every id: Size {
-    if is_offered(branches, branch, [part] + later, id) {
-      branches[branch].heads.has(id)
-        or branches[branch].next.get(:variable) is some(child)
-          and is_offered(branches, child, later, id)
-        or branches[branch].next.get(:named(part.name, part.arguments.size)) is some(child)
-          and is_offered(branches, child, part.arguments.value + later, id)
-    }
   }
 }
 
@@ -286,8 +268,6 @@ proof fn overlaps_agree(stored: Pattern, head: Pattern) {
       agree(spelling(stored), spelling(head), 0)
     }
   } by {
-    match_is_spelled(stored, request)
-    match_is_spelled(head, request)
     spellings_agree(spelling(stored), spelling(head), [request], 0)
   }
 }

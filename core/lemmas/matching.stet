@@ -32,6 +32,7 @@ pub proof fn shared_request_is_a_case(first: Pattern, second: Pattern) {
       have_a_common_case(first, second)
     }
   } by {
+    // The common case is the request itself.
     match_is_a_case(first, request)
     match_is_a_case(second, request)
   }
@@ -52,8 +53,6 @@ proof fn fit_becomes(pattern: Pattern, bindings: Bindings, request: Request, who
   require whole.is_collision_free(), fits(pattern, bindings, request)
   require is_inside(request, whole)
   claim becomes(pattern, parts_for(bindings, whole), request.as_pattern())
-
-  prove identical(request.parts()[0], request)
 
   if pattern is :node(_, arguments) {
     prove every at, argument in arguments {

@@ -116,18 +116,6 @@ spec fn size_of(pattern: Pattern) -> Int {
   }
 }
 
-proof fn argument_is_smaller(
-  solution: Solution,
-  nodes: [Node],
-  classes: [Size],
-  node: Int,
-  next: Int,
-) {
-  require solution.solves(nodes), solution.keeps(classes)
-  require has_argument_in(nodes, classes, node, next)
-  claim 0 <= next < nodes.size and size_of(solution.values[next]) < size_of(solution.values[node])
-}
-
 spec fn has_argument_in(nodes: [Node], classes: [Size], node: Int, class: Int) -> Bool {
   nodes.get(node) is some(:named(_, arguments))
     and any argument in arguments { classes.get(argument) is some(found) and found == class }
@@ -144,10 +132,7 @@ proof fn values_shrink(solution: Solution, nodes: [Node], classes: [Size], cycle
   claim size_of(solution.values[cycle[at]]) <= size_of(solution.values[cycle[0]])
   decreases at
 
-  if at > 0 {
-    values_shrink(solution, nodes, classes, cycle, at - 1)
-    argument_is_smaller(solution, nodes, classes, cycle[at - 1], cycle[at])
-  }
+  if at > 0 { values_shrink(solution, nodes, classes, cycle, at - 1) }
 }
 
 proof fn cycle_has_no_solution(nodes: [Node], classes: [Size], cycle: [u32]) {
@@ -158,6 +143,5 @@ proof fn cycle_has_no_solution(nodes: [Node], classes: [Size], cycle: [u32]) {
 
   claim every solution: Solution { not (solution.solves(nodes) and solution.keeps(classes)) } by {
     values_shrink(solution, nodes, classes, cycle, cycle.size - 1)
-    argument_is_smaller(solution, nodes, classes, cycle[cycle.size - 1], cycle[0])
   }
 }

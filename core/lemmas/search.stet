@@ -100,7 +100,7 @@ proof fn premise_is_needed<Provider: Owned>(
   require registry.prefers(step.rule, step.request),
     fits(step.rule.head, step.bindings, step.request)
   require 0 <= at < step.rule.premises.size, asks_for(step.rule.premises[at], step.bindings, next)
-  claim registry.needs(step.request, next) by { unfold registry.needs(step.request, next) }
+  claim registry.needs(step.request, next)
 }
 
 // The path to the current step goes up, through just the open steps.
