@@ -19,7 +19,8 @@
 3. Two heads that overlap are refused unless one is strictly more specific. No other pair is.
 4. A tree is complete: every premise has a provider, and a request that comes up twice is resolved
    once.
-5. A tree never has a cycle that none of the rules on it permits.
+5. A tree never has a cycle that none of the rules on it permits. A step comes after its premises,
+   except for one that leads back to it when its own rule permits cycles.
 6. Resolving always stops, and if there's no tree, I get a real chain from my request to the trouble.
 
 ## Other rules
@@ -29,5 +30,7 @@
   exception is a forbidden cycle whose steps were first reached by a permitted one, which is only
   reported if nothing else is wrong.
 - A new head that's ambiguous with several rules is reported against the earliest.
-- The message for a chain that ran into a limit shows its first five requests and its last. The
-  failure's `chain` has them all.
+- The message for a chain that ran into a limit shows its first five requests and its last, if
+  that leaves out at least two. The failure's `chain` has them all.
+- A new request is held to `max_growth` first, then to `max_requests`, and only then looked up. So
+  one that's over a limit isn't reported as missing.

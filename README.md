@@ -59,8 +59,8 @@ step has its `request`, its `rule` (and so `rule.provider`), the `bindings` of t
 and the positions of its `premises`. Steps come after their premises, so one loop can build them all.
 
 A cycle is allowed if a rule on it has `permits_cycles: true`. Only such a rule's step can have a
-premise that isn't built yet, so use it for providers that can wait, such as a pointer or a lazy
-value.
+premise that isn't built yet, and only one that leads back to it. So use it for providers that can
+wait, such as a pointer or a lazy value.
 
 ## When there's no tree
 An `Unresolved` has a `chain` of requests, from yours to the one where the search stopped, and a
@@ -82,18 +82,45 @@ outlines show the first 200 bytes. 100,000 rules are added and resolved in about
 million requests take about a second and a half, and a gigabyte.
 
 ## What's proved
-Two requests count as equal if their SHA-256 fingerprints are. The proofs take that as given, and
-the fingerprints are only tested. Generic code is proved for the provider types used here.
-- A head matches a request exactly when its variables can each stand for one thing that makes the
-  head into the request.
-- A tree's root is the request that was made. In every step, the rule's head matches the request,
-  and each premise has a step for just what it asks for, with the same meanings for the variables.
-- Resolving always ends.
-- A rule that's refused leaves the registry as it was.
+One head is *more specific* than another if replacing the other's variables can give it, but not the
+other way around.
 
-**Checked on every call:** a tree has no cycle that none of the rules on it permits.
+- **Matching.** A head matches a request exactly when its variables can each stand for one thing
+  that makes the head into the request.
+- **Rules.** `Rule.new` keeps what it's given. Each variable in a premise is in the head, so a
+  premise can always be filled in.
+- **Adding.** A head is refused if it shares a request with one in the registry and neither is more
+  specific, so no registry has such a pair. A refusal names a head in the registry, and neither of
+  the two is more specific. No earlier head is ambiguous with the new one, and the registry is left
+  as it was. An accepted rule goes last, and the others are kept.
+- **Choosing.** A rule is chosen if any matches, and it's more specific than each other one that
+  does. That holds for heads of any length, and whatever order they were added in.
+- **A tree.** Its root is your request, and no request has two steps. Each step has the registry's
+  most specific rule for its request, and each premise has a step for just what it asks for, with
+  the same meanings for the variables. The tree is within both limits.
+- **A failure.** Its chain starts at your request, and each link is a premise of the most specific
+  rule for the one before. Its reason is true of the last, as the table above says. For `:too_many`,
+  your request really does lead to that many others.
+- **Resolving always ends.**
 
-**Only tested:** which heads are refused as overlapping, that the most specific rule is found, that
-each request has just one step, that a request which has a tree gets it, the chains, and reading and
-printing. Most of those are compared with a plain model, on random registries and on all small
-patterns and graphs.
+Where those proofs stop:
+- Two requests count as equal if their SHA-256 fingerprints are. What's proved of overlaps and of
+  the most specific rule supposes that no two different parts of a request share one. That
+  fingerprints tell requests apart is only tested.
+- They're about calls that return or fail, and don't rule out a panic.
+- They take the claims of Stet's own libraries as given, and generic code is proved for the provider
+  types used here.
+
+**Checked on every call.** These come from graph searches that aren't proved here, so a wrong answer
+would panic rather than be returned.
+- A step comes after its premises, except for one that leads back to it when its own rule permits
+  cycles. It's proved that a tree which passes has no cycle that none of the rules on it permits.
+- Both heads match a refusal's `example`, so heads that share nothing aren't refused.
+- When heads are accepted because only an infinite request could match both, that's really so.
+- When a forbidden cycle was hidden behind a permitted one, the cycle that's reported is real.
+
+**Only tested:** that those checks always pass, that a tree has no step which your request doesn't
+need, which of several problems is reported, that a chain doesn't repeat itself before its end, the
+limit on nesting, and reading and printing. The first four are compared with a plain model in
+tests/model.tests, on all graphs of three requests and on random registries. Those include heads
+that are longer than the 256 symbols which are indexed, and searches that meet each limit.
