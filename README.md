@@ -115,6 +115,7 @@ Where those proofs stop:
 would panic rather than be returned.
 - A step comes after its premises, except for one that leads back to it when its own rule permits
   cycles. It's proved that a tree which passes has no cycle that none of the rules on it permits.
+  For "leads back", the check trusts the graph library's components, as the search does.
 - Both heads match a refusal's `example`, so heads that share nothing aren't refused.
 - When heads are accepted because only an infinite request could match both, that's really so.
 - When a forbidden cycle was hidden behind a permitted one, the cycle that's reported is real.
