@@ -41,6 +41,18 @@ test "a mistake is reported where it is" {
   expect false
 }
 
+test "half a surrogate pair is refused, since every half would read as the same character" {
+  name = each(`"caf\udce9"`, `"\ud83d"`, `"\ude00\ud83d"`, `"\ud83d\u0041"`, `"\\\uDFFF"`)
+  expect parse_request("Same({name})") fails SyntaxError { offset: 5, .. }
+  expect parse_pattern("Same(?{name})") fails SyntaxError { offset: 6, .. }
+}
+
+test "a whole surrogate pair is read, and so is what only resembles half of one" {
+  expect parse_request(`"\ud83d\ude00"`).name == "😀"
+  expect parse_request(`"\\ud83d"`).name == `\ud83d`
+  expect parse_request(`"\ufffd"`).name == "\u{fffd}"
+}
+
 test "a request can't have a variable" {
   expect parse_request("Show(?a)") fails SyntaxError {
     source: "Show(?a)",
