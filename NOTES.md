@@ -26,6 +26,7 @@
 ## Other rules
 - A name with a different number of arguments is a different thing, and `Unit()` is `Unit`.
 - Names are compared byte for byte.
+- A quoted name with half a surrogate pair, such as `"\ud83d"`, is a `SyntaxError`.
 - If a request has several problems, the first in the order of the premises is reported. The
   exception is a forbidden cycle whose steps were first reached by a permitted one, which is only
   reported if nothing else is wrong.

@@ -36,7 +36,7 @@ demo/main.stet goes on to display values with such trees, including one that has
 
 ## Requests and rules
 A request is a name with optional arguments, as in `Map(Text, List(Int))`. A name has letters,
-digits, `_` and `.`, or is any JSON string. A rule's head and premises can also have variables, such
+digits, `_` and `.`, or is a JSON string. A rule's head and premises can also have variables, such
 as `?item`, and each variable in a premise has to be in the head.
 
 | Call | What it does | Fails with |

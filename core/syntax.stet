@@ -1,7 +1,7 @@
 // Reads patterns and requests from text.
 //
 //   tree = "?" name | name [ "(" [ tree { "," tree } ] ")" ]
-//   name = letters, digits, "_" and ".", or any JSON string
+//   name = letters, digits, "_" and ".", or a JSON string of whole characters
 
 import json
 import scan
@@ -73,8 +73,16 @@ fn read_name(edit input: scan.Scanner) -> Text {
       if character == '\\' { _ = input.next() }
     }
 
-    return json.unquote(input.text_since(start))
-      else fail input.error_at(start, "a quoted name has to be a JSON string")
+    quoted = input.text_since(start)
+    unquoted =
+      json.unquote(quoted) else fail input.error_at(start, "a quoted name has to be a JSON string")
+
+    // Each half is read as U+FFFD, so different names would become the same one.
+    if json.has_lone_surrogate(quoted) {
+      fail input.error_at(start, "a quoted name can't have half a surrogate pair")
+    }
+
+    return unquoted
   }
 
   name = input.eat_chars_while(names.is_plain)
