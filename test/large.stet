@@ -26,6 +26,21 @@ fn many_rules(count: Size) -> Bool {
   registry.resolve(Request.parse("Make(App, S{count})")).steps.size == count + 1
 }
 
+// Each tenant has its own settings, and the services that come after them suit any tenant.
+fn tenants_then_services(count: Size) -> Bool {
+  var registry = Registry<Int>.new()
+  start = Clock.monotonic()
+  for n in 0..count { registry.add(Rule.parse(n, "Make(Tenant{n}, Settings)")) }
+  halfway = Clock.monotonic()
+  for n in 0..count {
+    registry.add(Rule.parse(n, "Make(?tenant, S{n})", ["Make(?tenant, Settings)"]))
+  }
+
+  // If each service were compared with every tenant, they'd take hundreds of times as long.
+  Clock.monotonic() - halfway < (halfway - start) * 50
+    and registry.resolve(Request.parse("Make(Tenant1, S2)")).steps.size == 2
+}
+
 fn long_chain(length: Size) -> Bool {
   var registry = Registry<Text>.new()
   registry.add(Rule<Text>.parse("int", "Show(Int)"))
@@ -80,6 +95,7 @@ fn runaway() -> Bool {
 
 fn main() {
   timed("100,000 rules", () => many_rules(100_000))
+  timed("50,000 tenants and then 50,000 services", () => tenants_then_services(50_000))
   timed("a rule with 100,000 premises", () => wide_rule(100_000))
   timed("a chain of a million requests", () => long_chain(1_000_000))
   timed("a cycle of a million requests", () => long_cycle(1_000_000))
