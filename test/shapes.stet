@@ -1,0 +1,82 @@
+// Checks that adding rules takes about as long as reading them, whatever shape their heads have.
+//
+// A program with many rules generates them in families, which differ only by a number. This draws
+// pairs of families and adds their rules in turn, so that each meets all the earlier ones of both.
+
+import providers { Overlap, Pattern, Registry, Rule }
+import random { Rng }
+
+// Adding takes a few times as long as reading, and a hundred times if it visits the other family.
+const max_slowdown = 20
+
+// A head with "#" wherever the number goes. Each of its variables is used once.
+fn random_shape(edit rng: Rng, family: Str, levels: Int, place: Str = "") -> Text {
+  if levels == 1 or not place.is_empty() and rng.below(4) > 0 {
+    return match rng.below(5) {
+      0 | 1 => "?v{place}"
+      2 => "Same"
+      3 => family
+      else => "{family}#"
+    }
+  }
+
+  name = if not place.is_empty() and rng.below(2) == 0 { "{family}#" } else { "Make" }
+  count = if place.is_empty() { 3 } else { 1 + rng.below(2) }
+
+  // allow(may-not-terminate): each call has one level fewer.
+  parts = List.filled_by(count, at => random_shape(edit rng, family, levels - 1, "{place}{at}"))
+  "{name}({parts.join(", ")})"
+}
+
+fn heads_of(shapes: [Text], count: Size) -> List<Text> {
+  List.filled_by(count, n => shapes[n % shapes.size].replace("#", "{n}"))
+}
+
+fn can_share_a_registry(shapes: [Text]) -> Bool {
+  var registry = Registry<Int>.new()
+  for head in heads_of(shapes, 2 * shapes.size) {
+    registry.add(Rule.parse(0, head)) catch Overlap(_) { return false }
+  }
+
+  true
+}
+
+// How many times as long it takes to add the heads as to read them.
+fn slowdown(heads: [Text]) -> Int {
+  start = Clock.monotonic()
+  rules = heads.map(head => Rule.parse(0, head))
+  halfway = Clock.monotonic()
+  var registry = Registry<Int>.new()
+  for rule in take rules { registry.add(rule) }
+  (Clock.monotonic() - halfway).micros() / (halfway - start).micros()
+}
+
+fn is_quick(shapes: [Text], count: Size) -> Bool {
+  heads = heads_of(shapes, count)
+
+  // A busy machine can hold up one try.
+  for _ in 0..3 {
+    if slowdown(heads) <= max_slowdown { return true }
+  }
+
+  Log.line("too slow: {shapes.map(shape => shape.last_bytes(60)).join(" with ")}")
+  false
+}
+
+fn main() {
+  var rng = random.new(1), tried = 0, slow = 0
+  while tried < 60 {
+    shapes = [random_shape(edit rng, "A", 3), random_shape(edit rng, "B", 3)]
+    if not can_share_a_registry(shapes) { continue }
+    tried += 1
+    if not is_quick(shapes, 30_000) { slow += 1 }
+
+    // Some are tried again behind a long start that they all share.
+    if tried % 20 == 0 {
+      long = shapes.map(shape => "Column(Row({"Int, ".repeat(300)}Int), {shape})")
+      if not is_quick(long, 500) { slow += 1 }
+    }
+  }
+
+  if slow > 0 { panic("{slow} pairs of families were slow to add") }
+}
