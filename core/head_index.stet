@@ -1,16 +1,16 @@
-// Finds the few heads that are worth trying, so that neither adding a rule nor choosing one has to
-// look at all the others.
+// Finds the few heads that are worth trying for a request, so that choosing a rule doesn't have to
+// look at them all.
 //
 // It's a trie of the heads' symbols, read from left to right (a discrimination tree). It treats all
 // variables alike, so it may offer a head that doesn't fit, but it never leaves out one that does.
 
-import ./matching { Bindings, fits, matches, share_a_request }
+import ./matching { Bindings, fits, matches }
 import ./pattern { Pattern }
 import ./request { Request }
 
 part lemmas/head_index
 
-// Only this many of a head's symbols are indexed, which bounds the searches' recursion.
+// Only this many of a head's symbols are indexed, which bounds the search's recursion.
 const max_symbols = 256
 
 // A name comes with its number of arguments, whose symbols follow it.
@@ -22,7 +22,7 @@ type Branch { heads: List<Size> = [], next: Map<Symbol, Size> = Map() }
 // The first branch is the root.
 pub type HeadIndex { branches: List<Branch> }
   claim @branches.size > 0
-  // A branch only leads to later ones, which is why the searches end.
+  // A branch only leads to later ones, which is why the search ends.
   claim every at, branch in @branches {
     every _, child in branch.next { at < child < @branches.size }
   }
@@ -105,82 +105,6 @@ fn HeadIndex.find_matches(self, branch: Size, edit unread: List<Request>, edit f
   }
 
   unread.push(part)
-}
-
-// Returns the ids of the heads that may overlap this one, in increasing order.
-pub fn HeadIndex.may_overlap(self, head: Pattern) -> List<Size> {
-  claim result.is_sorted()
-  claim every other: Pattern {
-    every id: Size {
-      if @holds(other, id) and share_a_request(other, head) { result.has(id) }
-    }
-  }
-
-  var found = List<Size>()
-  @find_overlaps(0, symbols_of(head), 0, edit found)
-  found.sorted()
-}
-
-// `skips` counts the trie's subtrees that come before `unread`, and that a variable stands for.
-fn HeadIndex.find_overlaps(
-  self,
-  branch: Size,
-  unread: [Symbol],
-  skips: Int,
-  edit found: List<Size>,
-) {
-  claim terminates
-  claim every id in old found { found.has(id) }
-  claim every rest: Word {
-    every id: Size {
-      if leads_to(@branches, branch, rest.symbols, id) and agree(rest.symbols, unread, skips) {
-        found.has(id)
-      }
-    }
-  }
-
-  decreases (@branches.size - branch, unread.size)
-
-  Branch { heads, next } = @branches[branch]
-  if skips > 0 {
-    found.extend(heads)
-    for symbol, child in next {
-      // allow(deep-input): at least every other call goes down the trie.
-      @find_overlaps(child, unread, skips - 1 + symbol.argument_count(), edit found)
-    }
-  } else if unread is [:variable, ..] {
-    @find_overlaps(branch, unread[1..], 1, edit found)
-  } else {
-    found.extend(heads)
-    symbol = unread.first() else return
-    if next.get(:variable) is some(child) {
-      @find_overlaps(child, after_tree(unread), 0, edit found)
-    }
-
-    if next.get(symbol) is some(child) { @find_overlaps(child, unread[1..], 0, edit found) }
-  }
-}
-
-fn Symbol.argument_count(self) -> Size {
-  match self {
-    :variable => 0
-    :named(_, count) => count
-  }
-}
-
-// The symbols that follow the first whole tree.
-fn after_tree(symbols: [Symbol]) -> [Symbol] {
-  claim result == after_trees(symbols, 1)
-
-  var unfinished = 1
-  for at, symbol in symbols {
-    invariant unfinished > 0 and after_trees(symbols[at..], unfinished) == after_trees(symbols, 1)
-
-    unfinished += symbol.argument_count() - 1
-    if unfinished == 0 { return symbols[at + 1..] }
-  }
-
-  panic("a name's arguments all follow it")
 }
 
 fn symbols_of(pattern: Pattern) -> List<Symbol> {

@@ -3,6 +3,7 @@
 import ./head_index { HeadIndex }
 import ./matching { Bindings, bindings_for, fits, matches, share_a_request }
 import ./overlap { common_request }
+import ./overlap_index { OverlapIndex }
 import ./pattern { Pattern }
 import ./request { Request }
 import ./rule { Rule }
@@ -14,13 +15,15 @@ import ./unresolved { Unresolved, is_chain_from }
 // Of any two heads that match one request, one is strictly more specific.
 pub type Registry<Provider: Owned> {
   pub readonly rules: List<Frozen<Rule<Provider>>>,
-  // Its ids are positions in `rules`.
+  // The ids in both indexes are positions in `rules`.
   heads: HeadIndex,
+  overlaps: OverlapIndex,
 }
   claim every later, rule in @rules {
     every earlier in 0..later { not are_ambiguous(@rules[earlier].head, rule.head) }
   }
   claim every at, rule in @rules { @heads.holds(rule.head, at) }
+  claim every at, rule in @rules { @overlaps.holds(rule.head, at) }
 
 // Whether some request matches both heads, and neither is strictly more specific.
 pub spec fn are_ambiguous(first: Pattern, second: Pattern) -> Bool {
@@ -46,7 +49,7 @@ pub data Choice<Provider: Owned> { rule: Frozen<Rule<Provider>>, bindings: Bindi
 pub fn Registry.new() -> Registry<Provider> {
   claim result.rules.is_empty()
 
-  Registry { rules: [], heads: HeadIndex() }
+  Registry { rules: [], heads: HeadIndex(), overlaps: OverlapIndex() }
 }
 
 // Adds a rule. If it's refused, the registry is left as it was.
@@ -75,7 +78,7 @@ pub fn Registry.add(edit self, take rule: Rule<Provider>) fails Overlap {
       }
   }
 
-  candidates = @heads.may_overlap(rule.head)
+  candidates = @overlaps.may_overlap(rule.head)
   for done, position in candidates {
     invariant every tried in candidates[..done] {
       tried < @rules.size and not are_ambiguous(@rules[tried].head, rule.head)
@@ -88,6 +91,7 @@ pub fn Registry.add(edit self, take rule: Rule<Provider>) fails Overlap {
   }
 
   @heads.add(rule.head, @rules.size)
+  @overlaps.add(rule.head, @rules.size)
   @rules.push(Frozen.of(rule))
 }
 

@@ -23,3 +23,9 @@ pub fn patterns(levels: Int) -> List<Pattern> {
 pub fn requests(levels: Int) -> List<Request> {
   trees(["A", "B"], levels).map(text => Request.parse(text))
 }
+
+// The same pattern with no variable used twice, which is how an index sees it.
+pub fn loosened(pattern: Pattern, place: Str = "") -> Pattern {
+  :node(name, arguments) = pattern else return :variable(place)
+  :node(name, List.filled_by(arguments.size, at => loosened(arguments[at], "{place}.{at}")))
+}

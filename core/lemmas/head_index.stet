@@ -194,80 +194,3 @@ proof fn match_is_spelled(pattern: Pattern, request: Request) {
     fit_is_spelled(pattern, bindings, request, [], [])
   }
 }
-
-// The symbols that follow the first few whole trees.
-spec fn after_trees(symbols: [Symbol], count: Int) -> [Symbol] {
-  claim result.size <= symbols.size
-  decreases symbols.size
-
-  if count <= 0 or symbols.size == 0 { return symbols }
-  after_trees(symbols[1..], count - 1 + symbols[0].argument_count())
-}
-
-proof fn rest_is_spelled(symbols: [Symbol], requests: [Request], count: Int) {
-  require spells(symbols, requests), 0 <= count <= requests.size
-  claim spells(after_trees(symbols, count), requests[count..])
-  decreases symbols.size
-
-  if count > 0 {
-    rest_is_spelled(
-      symbols[1..],
-      after_symbol(symbols[0], requests),
-      count - 1 + symbols[0].argument_count(),
-    )
-  }
-}
-
-// The requests that are left to spell, once this symbol has stood for the start of the first.
-spec fn after_symbol(symbol: Symbol, requests: [Request]) -> [Request] {
-  require requests.size > 0
-
-  if symbol is :variable { requests[1..] } else { requests[0].arguments.value + requests[1..] }
-}
-
-// Whether the two have no clash of names, once `skips` trees of `stored` have been passed over.
-spec fn agree(stored: [Symbol], unread: [Symbol], skips: Int) -> Bool {
-  decreases (stored.size, unread.size)
-
-  if stored.size == 0 { return skips <= 0 and unread.size == 0 }
-  if skips > 0 {
-    return agree(stored[1..], unread, skips - 1 + stored[0].argument_count())
-  }
-
-  if unread.size == 0 { return false }
-  if unread[0] is :variable { return agree(stored, unread[1..], 1) }
-  if stored[0] is :variable { return agree(stored[1..], after_trees(unread, 1), 0) }
-  stored[0] == unread[0] and agree(stored[1..], unread[1..], 0)
-}
-
-proof fn spellings_agree(stored: [Symbol], unread: [Symbol], requests: [Request], skips: Int) {
-  require 0 <= skips <= requests.size, spells(stored, requests), spells(unread, requests[skips..])
-  claim agree(stored, unread, skips)
-  decreases (stored.size, unread.size)
-
-  if stored.size == 0 { return }
-  left = after_symbol(stored[0], requests)
-  if skips > 0 {
-    spellings_agree(stored[1..], unread, left, skips - 1 + stored[0].argument_count())
-  } else if unread[0] is :variable {
-    spellings_agree(stored, unread[1..], requests, 1)
-  } else if stored[0] is :variable {
-    rest_is_spelled(unread, requests, 1)
-    spellings_agree(stored[1..], after_trees(unread, 1), left, 0)
-  } else {
-    spellings_agree(stored[1..], unread[1..], left, 0)
-  }
-}
-
-proof fn overlaps_agree(stored: Pattern, head: Pattern) {
-  about share_a_request(stored, head), spelling(stored)
-  claim if share_a_request(stored, head) { agree(spelling(stored), spelling(head), 0) }
-
-  prove every request: Request {
-    if matches(stored, request) and matches(head, request) {
-      agree(spelling(stored), spelling(head), 0)
-    }
-  } by {
-    spellings_agree(spelling(stored), spelling(head), [request], 0)
-  }
-}
