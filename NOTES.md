@@ -11,6 +11,16 @@
   get and on how many there are. Permitting cycles lifts neither, as such a tree would be infinite.
 - **May two heads overlap if a third covers just what they share?** The spec makes no exception, so
   they're still refused.
+- **Does "their chain shown" mean all of it, in the message?** A chain that ran into a limit is cut
+  to its first five requests and its last, so growth that starts later is only seen in the failure's
+  `chain`. Other chains are printed whole, even with millions of links. The alternative is to show
+  both ends of every long chain.
+- **Should a search be limited by memory too?** It isn't, so a runaway whose premises are 20 names
+  wide takes over 3 GB before `max_requests` stops it. A caller can lower that limit. The
+  alternative is a third limit, on the bytes that a search builds.
+- **Do the two slow kinds of head in README.md matter?** The spec gives no sizes. They get the right
+  answers, in time that grows with the square of their number. Indexing them would take more code
+  and proofs.
 
 ## What must always hold
 1. A rule is only used for a request that its head matches, and a variable stands for the same thing
@@ -26,6 +36,7 @@
 ## Other rules
 - A name with a different number of arguments is a different thing, and `Unit()` is `Unit`.
 - Names are compared byte for byte.
+- A name with a combining mark, or with a digit that isn't ASCII, has to be quoted.
 - A quoted name with half a surrogate pair, such as `"\ud83d"`, is a `SyntaxError`.
 - If a request has several problems, the first in the order of the premises is reported. The
   exception is a forbidden cycle whose steps were first reached by a permitted one, which is only

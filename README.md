@@ -78,8 +78,16 @@ can nest 1,000 levels. A request that's built in code can be any depth.
 
 Requests share their parts, so one that has doubled 200 times is still cheap to resolve, though it
 could never be printed. `"{request}"` is the whole text, while `request.summary()`, messages and
-outlines show the first 200 bytes. 100,000 rules are added and resolved in about half a second. A
-million requests take about a second and a half, and a gigabyte.
+outlines show the first 200 bytes.
+
+## Speed
+100,000 rules are added and resolved in about half a second, and a million are added in one to seven
+seconds. A million small requests take about a second and a half, and a gigabyte. The limits count
+requests and not bytes, so wide premises or long names can take several gigabytes to reach one.
+
+Two kinds of head are tried one by one, so thousands of them take seconds:
+- those that are only told apart by a repeated variable, as `T(?a, ?a, X)` is from `T(A, B, ?c)`;
+- in choosing a rule, those that only differ after their first 256 names and variables.
 
 ## What's proved
 One head is *more specific* than another if replacing the other's variables can give it, but not the
@@ -122,6 +130,7 @@ would panic rather than be returned.
 
 **Only tested:** that those checks always pass, that a tree has no step which your request doesn't
 need, which of several problems is reported, that a chain doesn't repeat itself before its end, the
-limit on nesting, and reading and printing. The first four are compared with a plain model in
+limit on nesting, reading and printing, and speed. The first four are compared with a plain model in
 tests/model.tests, on all graphs of three requests and on random registries. Those include heads
-that are longer than the 256 symbols which are indexed, and searches that meet each limit.
+that are longer than the 256 symbols which are indexed for choosing, and searches that meet each
+limit. The scripts in test/ time large inputs, and adding families of heads with drawn shapes.

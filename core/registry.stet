@@ -34,7 +34,8 @@ pub spec fn are_ranked(first: Pattern, second: Pattern) -> Bool {
   is_more_specific(first, second) or is_more_specific(second, first)
 }
 
-// Both heads match `example`, in which "_" stands for anything, and neither is the better choice.
+// Both heads match `example`, and neither is the better choice. It has "_" where they leave a part
+// open, though a repeated variable still needs the same thing in each of its places.
 pub data Overlap { existing: Pattern, added: Pattern, example: Request }
 
 Overlap is Shown {

@@ -85,7 +85,7 @@ Unresolved is Shown {
 
 fn arrows(requests: [Request]) -> Text { requests.map(request => request.summary()).join(" -> ") }
 
-// A chain that ran away repeats itself, so its start and its end are enough to show how.
+// A chain that ran away repeats itself, so its start shows how, unless the repeats begin later.
 fn abridged(chain: [Request]) -> Text {
   skipped = chain.size - opening_size - 1
   if skipped <= 1 { return arrows(chain) }

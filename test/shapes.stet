@@ -1,4 +1,4 @@
-// Checks that adding rules takes about as long as reading them, whatever shape their heads have.
+// Checks that adding rules takes about as long as reading them, for heads of many shapes.
 //
 // A program with many rules generates them in families, which differ only by a number. This draws
 // pairs of families and adds their rules in turn, so that each meets all the earlier ones of both.
