@@ -58,3 +58,17 @@ test "two small heads are refused just when they share requests and neither set 
     }
   }
 }
+
+test "heads that nest as deeply as is allowed are compared by their innermost parts" {
+  heads = ["P(?a, ?b)", "P(Int, ?b)", "P(Text, ?b)", "P(?a, Int)"].map(
+    inner => "{"L(".repeat(998)}{inner}{")".repeat(998)}"
+  )
+  var registry = registry_of([heads[0], heads[1], heads[2]])
+  var blamed = ""
+  registry.add(Rule<Text>.parse("", heads[3])) catch Overlap(overlap) {
+    blamed = "{overlap.existing}"
+  }
+
+  expect blamed == heads[1]
+  expect registry.chosen(heads[2].replace("?b", "Int")) == heads[2]
+}
