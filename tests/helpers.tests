@@ -1,4 +1,4 @@
-import providers { Registry, Request, Rule, Tree, Unresolved }
+import providers { Limits, Registry, Request, Rule, Tree, Unresolved }
 
 // Makes a registry from lines such as "pair: Show(P(?a, ?b)) <- Show(?a); Show(?b)". A rule
 // permits cycles if its name ends with "*".
@@ -22,4 +22,9 @@ pub fn steps_of(tree: Tree<Text>) -> Text {
 // The steps for a request, or the message that says why there are none.
 pub fn outcome(registry: Registry<Text>, request: Str) -> Text {
   steps_of(registry.resolve(Request.parse(request))) catch Unresolved(failure) { "{failure}" }
+}
+
+pub fn failure(registry: Registry<Text>, request: Str, limits: Limits = Limits {}) -> Unresolved? {
+  _ = registry.resolve(Request.parse(request), limits) catch Unresolved(found) { return found }
+  none
 }

@@ -1,10 +1,5 @@
-import providers { Limits, Registry, Request, Unresolved }
-import ./helpers { registry_of }
-
-fn failure(registry: Registry<Text>, request: Str, limits: Limits = Limits {}) -> Unresolved? {
-  _ = registry.resolve(Request.parse(request), limits) catch Unresolved(found) { return found }
-  none
-}
+import providers { Limits }
+import ./helpers { failure, registry_of }
 
 test "a request that grows forever stops with its chain" {
   registry = registry_of(["wrap: F(?a) <- F(L(?a))"])

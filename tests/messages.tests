@@ -1,0 +1,58 @@
+import providers { Limits, Registry }
+import ./helpers { failure, registry_of }
+
+// A registry in which S0 needs S1, which needs S2, and so on up to the `last`.
+fn line_to(last: Int, other_rules: [Str] = []) -> Registry<Text> {
+  line = List.filled_by(last, n => "line: S{n} <- S{n + 1}")
+  registry_of(line.map(rule => rule[..]) + other_rules)
+}
+
+fn line_that_then_grows(last: Int) -> Registry<Text> {
+  line_to(last, ["start: S{last} <- F(A)", "wrap: F(?a) <- F(L(?a))"])
+}
+
+test "a runaway's message shows the last rule to join it, though all have one provider" {
+  registry = registry_of([
+    "same: App <- Server",
+    "same: Server <- Router",
+    "same: Router <- Orders",
+    "same: Orders <- Repo",
+    "same: Repo <- Codec",
+    "same: Codec <- Enc(Order)",
+    "same: Enc(?a) <- Schema(?a)",
+    "same: Schema(?a) <- Enc(Opt(?a))",
+  ])
+
+  found = failure(registry, "App", Limits { max_growth: 5 }) else panic("it was resolved")
+  expect found.chain.size == 17
+  expect "{found}"
+    == "requests keep growing (max_growth is 5): App -> Server -> Router -> Orders -> Repo -> "
+      + "Codec -> Enc(Order) -> Schema(Order) -> Enc(Opt(Order)) -> Schema(Opt(Order)) -> "
+      + "Enc(Opt(Opt(Order))) -> Schema(Opt(Opt(Order))) -> (4 more) -> "
+      + "Enc(Opt(Opt(Opt(Opt(Opt(Order))))))"
+}
+
+test "a turn that's far from both ends is shown with four requests on each side" {
+  limits = Limits { max_requests: 110 }
+  found = failure(line_that_then_grows(99), "S0", limits) else panic("it was resolved")
+  expect found.chain.size == 111
+  expect "{found}"
+    == "too many requests (max_requests is 110): S0 -> S1 -> S2 -> S3 -> S4 -> (91 more) -> "
+      + "S96 -> S97 -> S98 -> S99 -> F(A) -> F(L(A)) -> F(L(L(A))) -> F(L(L(L(A)))) -> "
+      + "F(L(L(L(L(A))))) -> (5 more) -> F(L(L(L(L(L(L(L(L(L(L(A)))))))))))"
+}
+
+test "a chain that's stopped before any rule is chosen has no turn" {
+  limits = Limits { max_requests: 0 }
+  found = failure(line_that_then_grows(99), "S0", limits) else panic("it was resolved")
+  expect "{found}" == "too many requests (max_requests is 0): S0"
+}
+
+test "a single request between the first five and those around the turn is shown" {
+  limits = Limits { max_growth: 7 }
+  found = failure(line_that_then_grows(9), "S0", limits) else panic("it was resolved")
+  expect "{found}"
+    == "requests keep growing (max_growth is 7): S0 -> S1 -> S2 -> S3 -> S4 -> S5 -> S6 -> S7 -> "
+      + "S8 -> S9 -> F(A) -> F(L(A)) -> F(L(L(A))) -> F(L(L(L(A)))) -> F(L(L(L(L(A))))) -> "
+      + "(2 more) -> F(L(L(L(L(L(L(L(A))))))))"
+}
