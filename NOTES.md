@@ -12,9 +12,8 @@
 - **May two heads overlap if a third covers just what they share?** The spec makes no exception, so
   they're still refused.
 - **Does "their chain shown" mean all of it, in the message?** A chain that ran into a limit is cut
-  to its first five requests and its last, so growth that starts later is only seen in the failure's
-  `chain`. Other chains are printed whole, even with millions of links. The alternative is to show
-  both ends of every long chain.
+  as README.md says. Other chains are printed whole, even with millions of links. The alternative is
+  to show both ends of every long chain.
 - **Should a search be limited by memory too?** It isn't, so a runaway whose premises are 20 names
   wide takes over 3 GB before `max_requests` stops it. A caller can lower that limit. The
   alternative is a third limit, on the bytes that a search builds.
@@ -32,6 +31,8 @@
 5. A tree never has a cycle that none of the rules on it permits. A step comes after its premises,
    except for one that leads back to it when its own rule permits cycles.
 6. Resolving always stops, and if there's no tree, I get a real chain from my request to the trouble.
+7. A failure's message is true to its chain: the requests shown and the counts left out account for
+   every place, in order.
 
 ## Other rules
 - A name with a different number of arguments is a different thing, and `Unit()` is `Unit`.
@@ -42,7 +43,6 @@
   exception is a forbidden cycle whose steps were first reached by a permitted one, which is only
   reported if nothing else is wrong.
 - A new head that's ambiguous with several rules is reported against the earliest.
-- The message for a chain that ran into a limit shows its first five requests and its last, if
-  that leaves out at least two. The failure's `chain` has them all.
+- A failure's `turn` is none for a missing or circular request, and for a chain of one.
 - A new request is held to `max_growth` first, then to `max_requests`, and only then looked up. So
   one that's over a limit isn't reported as missing.

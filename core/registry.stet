@@ -176,7 +176,7 @@ pub fn Registry.resolve(self, request: Request, limits: Limits = Limits {}) -> T
     fails Unresolved {
   claim terminates
   claim if succeeds { result.answers(self, request, limits) }
-  claim if fails Unresolved { reason, chain } {
+  claim if fails Unresolved { reason, chain, .. } {
     is_chain_from(self, request, chain) and reason.is_true_of(chain, self, limits)
   }
 

@@ -3,6 +3,7 @@
 
 import graph
 import ./matching { fill, fits }
+import ./pattern { Pattern }
 import ./registry { Registry }
 import ./request { Fingerprint, Request }
 import ./tree { Step, Tree, arrange, asks_for, have_different_requests, needs_of }
@@ -51,7 +52,7 @@ pub fn resolve<Provider: Owned>(
 ) -> Tree<Provider> {
   claim terminates
   claim if succeeds { result.answers(registry, request, limits) }
-  claim if fails Unresolved { reason, chain } {
+  claim if fails Unresolved { reason, chain, .. } {
     is_chain_from(registry, request, chain) and reason.is_true_of(chain, registry, limits)
   }
 
@@ -79,7 +80,7 @@ fn Search.advance(edit self, registry: Registry<Provider>, current: Size) -> Siz
   proved require @descends_from(@root, registry) and @knows_its_permits()
   claim if succeeds { @is_sound(result) and @is_faithful(registry) }
   claim if succeeds { @descends_from(@root, registry) and @knows_its_permits() }
-  claim if fails Unresolved { reason, chain } {
+  claim if fails Unresolved { reason, chain, .. } {
     is_chain_from(registry, @root, chain) and reason.is_true_of(chain, registry, @limits)
   }
 
@@ -125,7 +126,7 @@ fn Search.open(edit self, registry: Registry<Provider>, request: Request, parent
   proved require @is_faithful(registry) and @descends_from(@root, registry)
   proved require @calls_for(parent, request, @root, registry)
   proved require not @positions.has(request.fingerprint())
-  claim if fails Unresolved { reason, chain } {
+  claim if fails Unresolved { reason, chain, .. } {
     is_chain_from(registry, @root, chain) and reason.is_true_of(chain, registry, @limits)
   }
 
@@ -153,10 +154,23 @@ fn Search.stopped(self, reason: Reason, parent: Size?, request: Request) -> Unre
     @is_path_to(parent, path) and identical(result.chain, @requests_at(path) + [request])
   }
 
+  path = @path_to(parent)
   Unresolved {
     reason,
-    chain: @path_to(parent).map(position => @steps[position].request) + [request],
+    chain: path.map(position => @steps[position].request) + [request],
+    turn: if reason is :growing(_) | :too_many(_) { @turn_on(path) } else { none },
   }
+}
+
+// The last place on the path whose rule isn't used earlier on it. A rule is known by its head,
+// since a registry refuses a second rule with the same one.
+fn Search.turn_on(self, path: [Size]) -> Size? {
+  var used = Set<Pattern>(), turn: Size? = none
+  for at, position in path {
+    if used.add(@steps[position].rule.head) { turn = at }
+  }
+
+  turn
 }
 
 // The positions of the steps that led to this one, from the root to the step itself.
@@ -188,7 +202,7 @@ fn Search.tree(self, registry: ProofOnly<Registry<Provider>>) -> Tree<Provider> 
   proved require @is_sound(none) and @steps.size > 0 and have_different_requests(@steps)
   proved require @is_faithful(registry) and @descends_from(@root, registry)
   claim if succeeds { result.is_made_of(@steps) }
-  claim if fails Unresolved { reason, chain } {
+  claim if fails Unresolved { reason, chain, .. } {
     is_chain_from(registry, @root, chain) and reason.is_true_of(chain, registry, @limits)
   }
 

@@ -7,9 +7,18 @@ import ./search { Limits }
 // How many requests a message shows from the start of a chain that ran into a limit.
 const opening_size = 5
 
+// How many it shows on each side of the turn.
+const turn_margin = 4
+
 // The chain runs from the request that was made to the one where the search stopped, and each is a
 // premise of the one before it.
-pub data Unresolved { reason: Reason, chain: List<Request> } where not chain.is_empty()
+pub data Unresolved {
+  reason: Reason,
+  chain: List<Request>,
+  // If the chain ran into a limit, the position of its latest request whose rule no earlier one on
+  // it used. No rule was chosen for the last, so a chain of one has no turn.
+  turn: Size? = none,
+} where not chain.is_empty()
 
 pub type Reason =
   // No head matches the chain's last request.
@@ -77,17 +86,54 @@ Unresolved is Shown {
     match @reason {
       :missing => "no provider for {last}: {arrows(@chain)}"
       :circular => "{last} needs itself: {arrows(@chain)}"
-      :growing(limit) => "requests keep growing (max_growth is {limit}): {abridged(@chain)}"
-      :too_many(limit) => "too many requests (max_requests is {limit}): {abridged(@chain)}"
+      :growing(limit) => "requests keep growing (max_growth is {limit}): {@abridged()}"
+      :too_many(limit) => "too many requests (max_requests is {limit}): {@abridged()}"
     }
   }
 }
 
 fn arrows(requests: [Request]) -> Text { requests.map(request => request.summary()).join(" -> ") }
 
-// A chain that ran away repeats itself, so its start shows how, unless the repeats begin later.
-fn abridged(chain: [Request]) -> Text {
-  skipped = chain.size - opening_size - 1
-  if skipped <= 1 { return arrows(chain) }
-  "{arrows(chain[..opening_size])} -> ({skipped} more) -> {arrows(chain.last_items(1))}"
+// The places on a chain from `start` up to, but not including, `end`.
+data Span { start: Int, end: Int }
+
+fn Span.size(self) -> Int { @end - @start }
+
+fn Unresolved.abridged(self) -> Text {
+  items = @spans().map(span => {
+    if span.size() == 1 { @chain[span.start].summary() } else { "({span.size()} more)" }
+  })
+
+  items.join(" -> ")
+}
+
+// Divides the chain into a span for each place that a message has to show, and one for each run
+// between those.
+fn Unresolved.spans(self) -> List<Span> {
+  // The spans account for every place once, in order.
+  claim result.size > 0 and result[0].start == 0 and result[result.size - 1].end == @chain.size
+  claim every at in 1..result.size { result[at].start == result[at - 1].end }
+  claim every span in result { 0 <= span.start < span.end <= @chain.size }
+
+  cause = @cause()
+  var spans = List<Span>(), start = 0
+  for at in 0..@chain.size {
+    invariant if spans.last() is some(span) { span.end == start } else { start == 0 }
+    invariant every next in 1..spans.size { spans[next].start == spans[next - 1].end }
+
+    is_cause = cause is some(span) and span.start <= at < span.end
+    if at < opening_size or is_cause or at == @chain.size - 1 {
+      if start < at { spans.push(Span { start, end: at }) }
+      spans.push(Span { start: at, end: at + 1 })
+      start = at + 1
+    }
+  }
+
+  spans
+}
+
+// The places that are likeliest to explain the failure. They may reach past the chain's ends.
+fn Unresolved.cause(self) -> Span? {
+  turn = try @turn
+  Span { start: turn - turn_margin, end: turn + turn_margin + 1 }
 }

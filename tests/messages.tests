@@ -24,7 +24,7 @@ test "a runaway's message shows the last rule to join it, though all have one pr
   ])
 
   found = failure(registry, "App", Limits { max_growth: 5 }) else panic("it was resolved")
-  expect found.chain.size == 17
+  expect found.chain.size == 17 and found.turn == 7
   expect "{found}"
     == "requests keep growing (max_growth is 5): App -> Server -> Router -> Orders -> Repo -> "
       + "Codec -> Enc(Order) -> Schema(Order) -> Enc(Opt(Order)) -> Schema(Opt(Order)) -> "
@@ -35,7 +35,7 @@ test "a runaway's message shows the last rule to join it, though all have one pr
 test "a turn that's far from both ends is shown with four requests on each side" {
   limits = Limits { max_requests: 110 }
   found = failure(line_that_then_grows(99), "S0", limits) else panic("it was resolved")
-  expect found.chain.size == 111
+  expect found.chain.size == 111 and found.turn == 100
   expect "{found}"
     == "too many requests (max_requests is 110): S0 -> S1 -> S2 -> S3 -> S4 -> (91 more) -> "
       + "S96 -> S97 -> S98 -> S99 -> F(A) -> F(L(A)) -> F(L(L(A))) -> F(L(L(L(A)))) -> "
@@ -45,6 +45,7 @@ test "a turn that's far from both ends is shown with four requests on each side"
 test "a chain that's stopped before any rule is chosen has no turn" {
   limits = Limits { max_requests: 0 }
   found = failure(line_that_then_grows(99), "S0", limits) else panic("it was resolved")
+  expect found.turn is none
   expect "{found}" == "too many requests (max_requests is 0): S0"
 }
 
