@@ -1,5 +1,5 @@
 import providers { Limits, Registry }
-import ./helpers { failure, registry_of }
+import ./helpers { failure, outcome, registry_of }
 
 // A registry in which S0 needs S1, which needs S2, and so on up to the `last`.
 fn line_to(last: Int, other_rules: [Str] = []) -> Registry<Text> {
@@ -9,6 +9,11 @@ fn line_to(last: Int, other_rules: [Str] = []) -> Registry<Text> {
 
 fn line_that_then_grows(last: Int) -> Registry<Text> {
   line_to(last, ["start: S{last} <- F(A)", "wrap: F(?a) <- F(L(?a))"])
+}
+
+// The part of a message that shows such a line's requests from `first` to `last`.
+fn arrows(first: Int, last: Int) -> Text {
+  List.filled_by(last - first + 1, n => "S{first + n}").join(" -> ")
 }
 
 test "a runaway's message shows the last rule to join it, though all have one provider" {
@@ -56,4 +61,18 @@ test "a single request between the first five and those around the turn is shown
     == "requests keep growing (max_growth is 7): S0 -> S1 -> S2 -> S3 -> S4 -> S5 -> S6 -> S7 -> "
       + "S8 -> S9 -> F(A) -> F(L(A)) -> F(L(L(A))) -> F(L(L(L(A)))) -> F(L(L(L(L(A))))) -> "
       + "(2 more) -> F(L(L(L(L(L(L(L(A))))))))"
+}
+
+test "the message for a missing provider shows the first five requests and the last fifty" {
+  expect outcome(line_to(55), "S0") == "no provider for S55: {arrows(0, 55)}"
+
+  found = failure(line_to(56), "S0") else panic("it was resolved")
+  expect found.chain.size == 57 and found.turn is none
+  expect "{found}" == "no provider for S56: {arrows(0, 4)} -> (2 more) -> {arrows(7, 56)}"
+}
+
+test "the message for a cycle also shows where the repeated request first appears" {
+  expect outcome(line_to(99, ["back: S99 <- S40"]), "S0")
+    == "S40 needs itself: {arrows(0, 4)} -> (35 more) -> S40 -> (10 more) -> "
+      + "{arrows(51, 99)} -> S40"
 }
