@@ -82,6 +82,9 @@ pub spec fn Requests.come_from<Provider: Owned>(
 
 Unresolved is Shown {
   fn text(self) -> Text {
+    // However long the chain and its requests are, the message is short enough for a log.
+    claim result.size <= 12_500
+
     last = @chain[@chain.size - 1].summary()
     match @reason {
       :missing => "no provider for {last}: {arrows(@chain)}"

@@ -8,8 +8,14 @@ import ./helpers { failure, registry_of }
 fn required_places(registry: Registry<Text>, found: Unresolved) -> List<Int> {
   last = found.chain.size - 1
   var places: List<Int> = [0, 1, 2, 3, 4, last]
-  if turn_of(registry, found.chain) is some(turn) {
+  if found.reason is :missing | :circular {
+    for at in last - 49..=last { places.push(at) }
+  } else if turn_of(registry, found.chain) is some(turn) {
     for at in turn - 4..=turn + 4 { places.push(at) }
+  }
+
+  if found.reason is :circular {
+    places.push(found.chain[..last].find(found.chain[last]) else panic("a cycle repeats a request"))
   }
 
   places
@@ -73,5 +79,32 @@ test "the message for either limit shows the turn, wherever it is" (seed: Int) {
     request = spelled(random_word(edit rng, size))
     limits = Limits { max_growth: rng.below(10), max_requests: rng.below(80) }
     check_message(registry, failure(registry, request, limits) else panic("it was resolved"))
+  }
+}
+
+test "the message for a missing provider shows both ends of a chain of any length" {
+  var rng = random.new(1)
+  registry = letter_rules([])
+  for size in 0..130 {
+    found = failure(registry, spelled(random_word(edit rng, size))) else panic("it was resolved")
+    expect found.reason == :missing
+    check_message(registry, found)
+  }
+}
+
+test "the message for a cycle shows where it starts, wherever that is" (seed: Int) {
+  var rng = random.new(seed)
+  word = random_word(edit rng, rng.below(90))
+  for start in 0..=word.size {
+    // A cycle that's first reached by a permitted one is found in another way.
+    registry = letter_rules([
+      if rng.below(2) == 0 { "same: End <- Back" } else { "same: End <- Lazy; Back" },
+      "lazy*: Lazy <- Back",
+      "same: Back <- {spelled(word[start..])}",
+    ])
+
+    found = failure(registry, spelled(word)) else panic("it was resolved")
+    expect found.reason == :circular
+    check_message(registry, found)
   }
 }
