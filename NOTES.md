@@ -11,9 +11,6 @@
   get and on how many there are. Permitting cycles lifts neither, as such a tree would be infinite.
 - **May two heads overlap if a third covers just what they share?** The spec makes no exception, so
   they're still refused.
-- **Does "their chain shown" mean all of it, in the message?** A chain that ran into a limit is cut
-  as README.md says. Other chains are printed whole, even with millions of links. The alternative is
-  to show both ends of every long chain.
 - **Should a search be limited by memory too?** It isn't, so a runaway whose premises are 20 names
   wide takes over 3 GB before `max_requests` stops it. A caller can lower that limit. The
   alternative is a third limit, on the bytes that a search builds.

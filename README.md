@@ -76,12 +76,19 @@ An `Unresolved` has a `chain` of requests, from yours to the one where the searc
 To change a limit, pass `Limits { max_growth: 50 }`. Patterns, and requests that are read from text,
 can nest 1,000 levels. A request that's built in code can be any depth.
 
-A failure's message may leave requests out, but **`chain` has everything**. For either limit, the
-message shows the first five requests, the *turn* with the four before and the four after it, and
-the last. The turn is the latest request whose rule no earlier request on the chain used, and the
-failure's `turn` is its position. Rules with the same provider are still different, and the last
-request is never the turn, since no rule was chosen for it. The turn is often where growth starts,
-but not always.
+## What's printed
+A failure's message may leave requests out, but **`chain` has everything**.
+
+| Reason | Its message shows the chain's first five requests, and |
+|-|-|
+| `:missing` | the last fifty. |
+| `:circular` | the repeated request where it first appears, and the last fifty. |
+| `:growing`, `:too_many` | the turn with the four before and the four after it, and the last. |
+
+The *turn* is the latest request whose rule no earlier request on the chain used, and the failure's
+`turn` is its position in `chain`. Different rules with the same provider are still different, and
+the last request is never the turn, since no rule was chosen for it. The turn is often where growth
+starts, but not always.
 
 Requests stay in the chain's order, and each place is shown once. A run of two or more that are left
 out becomes `(N more)`, and a run of one is shown instead.

@@ -85,6 +85,8 @@ fn fingerprint_of(name: Str, arguments: [Request]) -> Fingerprint {
 
 // Returns the request's text, cut short with "…" if it's long. It's quick for any request.
 pub fn Request.summary(self) -> Text {
+  claim result.size <= summary_size + "…".size
+
   text = @written_past(summary_size)
   if text.size <= summary_size { text } else { "{text.first_bytes(summary_size)}…" }
 }

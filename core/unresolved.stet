@@ -4,8 +4,11 @@ import ./registry { Registry }
 import ./request { Request }
 import ./search { Limits }
 
-// How many requests a message shows from the start of a chain that ran into a limit.
+// How many requests a message shows from the start of a chain.
 const opening_size = 5
+
+// How many it shows from the end of one that leads to a missing or circular request.
+const closing_size = 50
 
 // How many it shows on each side of the turn.
 const turn_margin = 4
@@ -87,27 +90,34 @@ Unresolved is Shown {
 
     last = @chain[@chain.size - 1].summary()
     match @reason {
-      :missing => "no provider for {last}: {arrows(@chain)}"
-      :circular => "{last} needs itself: {arrows(@chain)}"
+      :missing => "no provider for {last}: {@abridged()}"
+      :circular => "{last} needs itself: {@abridged()}"
       :growing(limit) => "requests keep growing (max_growth is {limit}): {@abridged()}"
       :too_many(limit) => "too many requests (max_requests is {limit}): {@abridged()}"
     }
   }
 }
 
-fn arrows(requests: [Request]) -> Text { requests.map(request => request.summary()).join(" -> ") }
-
 // The places on a chain from `start` up to, but not including, `end`.
 data Span { start: Int, end: Int }
 
+const nowhere = Span { start: 0, end: 0 }
+
 fn Span.size(self) -> Int { @end - @start }
 
-fn Unresolved.abridged(self) -> Text {
-  items = @spans().map(span => {
-    if span.size() == 1 { @chain[span.start].summary() } else { "({span.size()} more)" }
-  })
+fn Span.has(self, at: Int) -> Bool { @start <= at < @end }
 
-  items.join(" -> ")
+fn Unresolved.abridged(self) -> Text {
+  var text = ""
+  for done, span in @spans() {
+    // An arrow and a summary take at most 207 bytes.
+    invariant text.size <= 207 * done
+
+    if done > 0 { text.add(" -> ") }
+    text.add(if span.size() == 1 { @chain[span.start].summary() } else { "({span.size()} more)" })
+  }
+
+  text
 }
 
 // Divides the chain into a span for each place that a message has to show, and one for each run
@@ -118,14 +128,20 @@ fn Unresolved.spans(self) -> List<Span> {
   claim every at in 1..result.size { result[at].start == result[at - 1].end }
   claim every span in result { 0 <= span.start < span.end <= @chain.size }
 
+  // A cycle has the most: both ends, the place where it starts, and a run on each side of that.
+  claim result.size <= opening_size + closing_size + 3
+
   cause = @cause()
+  closing = @closing()
   var spans = List<Span>(), start = 0
   for at in 0..@chain.size {
     invariant if spans.last() is some(span) { span.end == start } else { start == 0 }
     invariant every next in 1..spans.size { spans[next].start == spans[next - 1].end }
+    invariant start == at or not (at - 1 < opening_size or cause.has(at - 1) or closing.has(at - 1))
+    invariant spans.size
+      <= min(start, opening_size) + spans_for(cause, start) + spans_for(closing, start)
 
-    is_cause = cause is some(span) and span.start <= at < span.end
-    if at < opening_size or is_cause or at == @chain.size - 1 {
+    if at < opening_size or cause.has(at) or closing.has(at) {
       if start < at { spans.push(Span { start, end: at }) }
       spans.push(Span { start: at, end: at + 1 })
       start = at + 1
@@ -135,8 +151,32 @@ fn Unresolved.spans(self) -> List<Span> {
   spans
 }
 
+// How many spans it takes to show these places as far as `end`, with the run that leads to them.
+spec fn spans_for(shown: Span, end: Int) -> Int {
+  if end <= shown.start { 0 } else { 1 + min(end, shown.end) - shown.start }
+}
+
 // The places that are likeliest to explain the failure. They may reach past the chain's ends.
-fn Unresolved.cause(self) -> Span? {
-  turn = try @turn
-  Span { start: turn - turn_margin, end: turn + turn_margin + 1 }
+fn Unresolved.cause(self) -> Span {
+  match @reason {
+    :missing => nowhere
+    :circular => {
+      first = @chain.find(@chain[@chain.size - 1]) else panic("the last request is on the chain")
+      Span { start: first, end: first + 1 }
+    }
+    :growing(_) | :too_many(_) => {
+      turn = @turn else return nowhere
+      Span { start: turn - turn_margin, end: turn + turn_margin + 1 }
+    }
+  }
+}
+
+// The places that are shown from the chain's end. They may reach past its start.
+fn Unresolved.closing(self) -> Span {
+  size = match @reason {
+    :missing | :circular => closing_size
+    :growing(_) | :too_many(_) => 1
+  }
+
+  Span { start: @chain.size - size, end: @chain.size }
 }

@@ -93,6 +93,35 @@ fn runaway() -> Bool {
   false
 }
 
+// The message for a chain that counts down to Ring(Z, …), whose rule has this premise.
+fn countdown_message(length: Size, premise: Str) -> Text {
+  var registry = Registry<Text>.new()
+  registry.add(Rule<Text>.parse("next", "Ring(S(?n), ?start)", ["Ring(?n, ?start)"]))
+  registry.add(Rule<Text>.parse("last", "Ring(Z, ?start)", [premise]))
+  var start = Request("Z")
+  for _ in 1..length { start = Request("S", [start]) }
+  _ = registry.resolve(Request("Ring", [start, start])) catch Unresolved(failure) {
+    return "{failure}"
+  }
+
+  panic("it was resolved")
+}
+
+fn long_missing_chain() -> Bool {
+  countdown_message(999_999, "Absent").contains(" -> (999945 more) -> ")
+}
+
+fn long_circular_chain() -> Bool {
+  countdown_message(1_000_000, "Ring(?start, ?start)").contains(" -> (999946 more) -> ")
+}
+
+// The count starts again halfway along the chain, and that's the turn.
+fn long_runaway_chain() -> Bool {
+  message = countdown_message(500_000, "Ring(S(?start), S(?start))")
+  message.contains(" -> (499990 more) -> Ring(S(S(S(S(Z)))), ")
+    and message.contains(" -> (499996 more) -> ")
+}
+
 fn main() {
   timed("100,000 rules", () => many_rules(100_000))
   timed("50,000 tenants and then 50,000 services", () => tenants_then_services(50_000))
@@ -100,4 +129,7 @@ fn main() {
   timed("a chain of a million requests", () => long_chain(1_000_000))
   timed("a cycle of a million requests", () => long_cycle(1_000_000))
   timed("a search that reaches max_requests", runaway)
+  timed("the message for a missing provider a million requests down", long_missing_chain)
+  timed("the message for a cycle of a million requests", long_circular_chain)
+  timed("the message for a runaway of a million requests", long_runaway_chain)
 }
