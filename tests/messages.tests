@@ -1,4 +1,4 @@
-import providers { Limits, Registry }
+import providers { Limits, Pattern, Registry, Request }
 import ./helpers { failure, outcome, registry_of }
 
 // A registry in which S0 needs S1, which needs S2, and so on up to the `last`.
@@ -76,3 +76,16 @@ test "the message for a cycle also shows where the repeated request first appear
     == "S40 needs itself: {arrows(0, 4)} -> (35 more) -> S40 -> (10 more) -> "
       + "{arrows(51, 99)} -> S40"
 }
+
+test "a name with an invisible character doesn't look like the one without it" {
+  expect outcome(registry_of(["db: Db"]), "\"Db\u{200b}\"")
+    == `no provider for "Db\u200b": "Db\u200b"`
+}
+
+test "a syntax error shows the invisible character that it's about" {
+  message = ("{Request.parse("Db\u{200b}")}") catch error { "{error}" }
+  expect message == `expected the end at byte 2 of "Db\u200b"`
+}
+
+expect "{Pattern.variable("a\u{202e}b")}" == `?"a\u202eb"`
+expect "{Request.parse("é(日本)")}" == "é(日本)"
