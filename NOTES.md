@@ -30,12 +30,17 @@
 6. Resolving always stops, and if there's no tree, I get a real chain from my request to the trouble.
 7. A failure's message is true to its chain: the requests shown and the counts left out account for
    every place, in order.
+8. The whole printed text of a request or pattern within the nesting limit reads back as the same
+   thing.
 
 ## Other rules
 - A name with a different number of arguments is a different thing, and `Unit()` is `Unit`.
 - Names are compared byte for byte.
 - A name with a combining mark, or with a digit that isn't ASCII, has to be quoted.
 - A quoted name with half a surrogate pair, such as `"\ud83d"`, is a `SyntaxError`.
+- The 200 bytes of a request that a message shows are counted after escaping, and may end inside an
+  escape. A `SyntaxError`'s offset counts the bytes of its `source`, before escaping.
+- An outline prints a provider's own text as it is, with no escapes.
 - If a request has several problems, the first in the order of the premises is reported. The
   exception is a forbidden cycle whose steps were first reached by a permitted one, which is only
   reported if nothing else is wrong.

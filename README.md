@@ -97,6 +97,11 @@ Requests share their parts, so one that has doubled 200 times is still cheap to 
 could never be printed. `"{request}"` is the whole text, while `request.summary()`, messages and
 outlines show the first 200 bytes.
 
+In every printed name, including a variable's, and in the source that a `SyntaxError` quotes, these
+characters are written as `\u` and four lower-case hex digits: U+007F to U+009F, U+00AD, U+061C,
+U+200B to U+200F, U+2028 to U+202E, U+2060 to U+206F and U+FEFF. Others are only escaped if JSON
+needs that.
+
 ## Speed
 100,000 rules are added and resolved in about half a second, and a million are added in one to seven
 seconds. A million small requests take about a second and a half, and a gigabyte. The limits count

@@ -13,7 +13,7 @@ import ./request { Request }
 pub data SyntaxError { source: Text, offset: Size, message: Text }
 
 SyntaxError is Shown {
-  fn text(self) -> Text { "{@message} at byte {@offset} of {json.quote(@source)}" }
+  fn text(self) -> Text { "{@message} at byte {@offset} of {names.quoted(@source)}" }
 }
 
 pub fn parse_pattern(source: Str) -> Pattern { parse(source, allows_variables: true) }
