@@ -1,6 +1,6 @@
 // Runs the built package on large inputs, and logs how long each takes.
 
-import providers { Overlap, Registry, Request, Rule, Unresolved }
+import providers { Overlap, Pattern, Registry, Request, Rule, Unresolved }
 
 fn check(is_right: Bool, what: Str) {
   if not is_right { panic("wrong answer: {what}") }
@@ -122,6 +122,12 @@ fn long_runaway_chain() -> Bool {
     and message.contains(" -> (499996 more) -> ")
 }
 
+fn deep_pattern(levels: Size) -> Bool {
+  var pattern = Pattern.node("A", [])
+  for _ in 1..levels { pattern = :node("L", [pattern]) }
+  "{pattern}" == "L(".repeat(levels - 1) + "A" + ")".repeat(levels - 1)
+}
+
 fn main() {
   timed("100,000 rules", () => many_rules(100_000))
   timed("50,000 tenants and then 50,000 services", () => tenants_then_services(50_000))
@@ -132,4 +138,5 @@ fn main() {
   timed("the message for a missing provider a million requests down", long_missing_chain)
   timed("the message for a cycle of a million requests", long_circular_chain)
   timed("the message for a runaway of a million requests", long_runaway_chain)
+  timed("printing a pattern a million levels deep", () => deep_pattern(1_000_000))
 }
