@@ -74,7 +74,8 @@ An `Unresolved` has a `chain` of requests, from yours to the one where the searc
 | `:too_many(limit)` | is one more than `max_requests` different requests. The default is 1,000,000. |
 
 To change a limit, pass `Limits { max_growth: 50 }`. Patterns, and requests that are read from text,
-can nest 1,000 levels. A request that's built in code can be any depth.
+can nest 1,000 levels. A request that's built in code can be any depth. A deeper pattern that's
+built in code still prints whole, though `Rule.new` refuses it.
 
 ## What's printed
 A failure's message may leave requests out, but **`chain` has everything**.

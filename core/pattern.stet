@@ -2,9 +2,10 @@
 
 import ./names
 import ./syntax
+import ./writing { Nested }
 
-// The most levels that a pattern, or a request that's read from text, can have. Those are walked by
-// recursion, so this keeps them well inside the stack.
+// The most levels that a rule's pattern, or anything that's read from text, can have. Those are
+// walked by recursion, so this keeps them well inside the stack.
 pub const max_nesting = 1_000
 
 pub type Pattern = variable(Text) | node(Text, List<Pattern>)
@@ -18,13 +19,21 @@ pub spec fn Pattern.mentions(self, variable: Text) -> Bool {
 }
 
 Pattern is Shown {
-  fn text(self) -> Text {
+  fn text(self) -> Text { writing.written(self) }
+}
+
+pub Pattern is Nested {
+  fn label(self) -> Text {
     match self {
       :variable(name) => "?{names.written(name)}"
-      :node(name, []) => names.written(name)
-      :node(name, arguments) => {
-        "{names.written(name)}({arguments.map(argument => "{argument}").join(", ")})"
-      }
+      :node(name, _) => names.written(name)
+    }
+  }
+
+  fn children(self) -> [Pattern] {
+    match self {
+      :variable(_) => []
+      :node(_, arguments) => arguments
     }
   }
 }

@@ -4,6 +4,7 @@ import sha256
 import ./names
 import ./pattern { Pattern }
 import ./syntax
+import ./writing { Nested }
 
 // The most of one request that a message shows, in bytes.
 const summary_size = 200
@@ -35,7 +36,12 @@ Request is Equal {
 }
 
 Request is Shown {
-  fn text(self) -> Text { @written_past(none) }
+  fn text(self) -> Text { writing.written(self) }
+}
+
+pub Request is Nested {
+  fn label(self) -> Text { names.written(@name) }
+  fn children(self) -> [Request] { @arguments.value }
 }
 
 pub fn Request.new(take name: Text, take arguments: List<Request> = []) -> Request {
@@ -87,29 +93,6 @@ fn fingerprint_of(name: Str, arguments: [Request]) -> Fingerprint {
 pub fn Request.summary(self) -> Text {
   claim result.size <= summary_size + "…".size
 
-  text = @written_past(summary_size)
+  text = writing.written(self, enough: summary_size)
   if text.size <= summary_size { text } else { "{text.first_bytes(summary_size)}…" }
-}
-
-// A request whose name has been written, and how many of its arguments have been.
-type Unclosed { arguments: Frozen<List<Request>>, written: Size = 0 }
-
-// Writes the request, but stops once the text is longer than `enough`. It doesn't recurse, since
-// nothing limits a request's depth.
-fn Request.written_past(self, enough: Size?) -> Text {
-  var text = names.written(@name)
-  var unclosed: List<Unclosed> = [Unclosed { arguments: @arguments }]
-  while unclosed.pop() is some(Unclosed { arguments, written }) {
-    if enough is some(size) and text.size > size { break }
-    if arguments.get(written) is some(next) {
-      text.add(if written == 0 { "(" } else { ", " })
-      text.add(names.written(next.name))
-      unclosed.push(Unclosed { arguments, written: written + 1 })
-      unclosed.push(Unclosed { arguments: next.arguments })
-    } else if written > 0 {
-      text.add(")")
-    }
-  }
-
-  text
 }
