@@ -1,22 +1,7 @@
 # Notes
 
 ## Open questions about the spec
-- **If the most specific rule's premises can't be met, is a less specific rule tried?** The spec
-  doesn't say. It isn't: the missing provider is reported. Otherwise a forgotten rule would silently
-  change which provider is used.
-- **How many rules on a cycle have to permit it?** The spec says "a rule", so one is enough. Every
-  cycle needs its own, so a second way around that avoids that rule is still refused.
-- **When is a request "ever-growing"?** No program can tell in general, since rules can compute
-  anything. So the search has two limits that the caller can change, on how much deeper requests
-  get and on how many there are. Permitting cycles lifts neither, as such a tree would be infinite.
-- **May two heads overlap if a third covers just what they share?** The spec makes no exception, so
-  they're still refused.
-- **Should a search be limited by memory too?** It isn't, so a runaway whose premises are 20 names
-  wide takes over 3 GB before `max_requests` stops it. A caller can lower that limit. The
-  alternative is a third limit, on the bytes that a search builds.
-- **Do the two slow kinds of head in README.md matter?** The spec gives no sizes. They get the right
-  answers, in time that grows with the square of their number. Indexing them would take more code
-  and proofs.
+None.
 
 ## What must always hold
 1. A rule is only used for a request that its head matches, and a variable stands for the same thing
@@ -34,12 +19,21 @@
    thing.
 
 ## Other rules
+- A less specific rule is never tried when the chosen one's premises fail.
+- One permitting rule on each cycle is enough. A second way around that avoids it is still refused.
+- `max_growth` and `max_requests` define "ever-growing", and permitting cycles lifts neither. There's
+  no limit on memory.
+- A third head doesn't excuse an overlap, even if it covers just what the two share.
+- A chain is "shown" by the failure's `chain`, which is whole. Its message is cut as README.md says.
+- The two slow kinds of head, and the time for a million rules, are acceptable as README.md gives
+  them.
 - A name with a different number of arguments is a different thing, and `Unit()` is `Unit`.
 - Names are compared byte for byte.
 - A name with a combining mark, or with a digit that isn't ASCII, has to be quoted.
 - A quoted name with half a surrogate pair, such as `"\ud83d"`, is a `SyntaxError`.
 - The 200 bytes of a request that a message shows are counted after escaping, and may end inside an
   escape. A `SyntaxError`'s offset counts the bytes of its `source`, before escaping.
+- An `Overlap`'s message has both heads whole, and a `SyntaxError`'s has its whole source.
 - An outline prints a provider's own text as it is, with no escapes.
 - If a request has several problems, the first in the order of the premises is reported. The
   exception is a forbidden cycle whose steps were first reached by a permitted one, which is only

@@ -63,8 +63,8 @@ premise that isn't built yet, and only one that leads back to it. So use it for 
 wait, such as a pointer or a lazy value.
 
 ## When there's no tree
-An `Unresolved` has a `chain` of requests, from yours to the one where the search stopped, and a
-`reason`.
+An `Unresolved` has a `chain` of requests, from yours to the one where the search stopped, a
+`reason`, and the `turn` that its message uses.
 
 | Reason | The chain's last request |
 |-|-|
@@ -132,6 +132,9 @@ other way around.
 - **A failure.** Its chain starts at your request, and each link is a premise of the most specific
   rule for the one before. Its reason is true of the last, as the table above says. For `:too_many`,
   your request really does lead to that many others.
+- **A failure's message.** An `Unresolved`'s message is at most 12,500 bytes. It's printed from a
+  division of the chain that has every place once, in order. Which requests it shows, and the text
+  for each part, are only tested.
 - **Resolving always ends.**
 
 Where those proofs stop:
@@ -156,4 +159,7 @@ need, which of several problems is reported, that a chain doesn't repeat itself 
 limit on nesting, reading and printing, and speed. The first four are compared with a plain model in
 tests/model.tests, on all graphs of three requests and on random registries. Those include heads
 that are longer than the 256 symbols which are indexed for choosing, and searches that meet each
-limit. The scripts in test/ time large inputs, and adding families of heads with drawn shapes.
+limit. Messages, and the turn that they show, are checked against drawn chains in
+tests/message_model.tests. Every character is printed and read back in tests/printing.tests. The
+scripts in test/ time large inputs and adding families of heads with drawn shapes, and print trees
+that are a million levels deep.
