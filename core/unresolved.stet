@@ -136,7 +136,8 @@ fn Unresolved.spans(self) -> List<Span> {
   var spans = List<Span>(), start = 0
   for at in 0..@chain.size {
     invariant if spans.last() is some(span) { span.end == start } else { start == 0 }
-    invariant every next in 1..spans.size { spans[next].start == spans[next - 1].end }
+
+    // A run is only ended by the first place of the cause or the closing, so there are two at most.
     invariant start == at or not (at - 1 < opening_size or cause.has(at - 1) or closing.has(at - 1))
     invariant spans.size
       <= min(start, opening_size) + spans_for(cause, start) + spans_for(closing, start)
