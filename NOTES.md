@@ -6,10 +6,13 @@ None.
 ## What must always hold
 1. A rule is only used for a request that its head matches, and a variable stands for the same thing
    everywhere in that rule.
-2. I get the most specific rule that matches, whatever order the rules were added in.
-3. Two heads that overlap are refused unless one is strictly more specific. No other pair is.
-4. A tree is complete: every premise has a provider, and a request that comes up twice is resolved
-   once.
+2. Each request and premise gets the most specific matching rule of the highest layer that has one,
+   among the layers that it may look in, whatever order a registry's rules were added in. A `^`
+   premise may look beneath its own rule's layer, and any other in the whole stack.
+3. Two heads in one registry that overlap are refused unless one is strictly more specific. No other
+   pair is.
+4. A tree is complete: every premise has a provider, and a step (a request and the layer that
+   provides it) that comes up twice is resolved once.
 5. A tree never has a cycle that none of the rules on it permits. A step comes after its premises,
    except for one that leads back to it when its own rule permits cycles.
 6. Resolving always stops, and if there's no tree, I get a real chain from my request to the trouble.
@@ -17,9 +20,12 @@ None.
    every place, in order.
 8. The whole printed text of a request or pattern within the nesting limit reads back as the same
    thing.
+9. A stack never changes, whatever is put on it or added to its registries later.
+10. A new top layer changes neither the tree nor the failure for my request, unless one of its heads
+    matches a request that came up without it.
 
 ## Other rules
-- A less specific rule is never tried when the chosen one's premises fail.
+- A less specific rule or a lower layer is never tried when the chosen one's premises fail.
 - One permitting rule on each cycle is enough. A second way around that avoids it is still refused.
 - `max_growth` and `max_requests` define "ever-growing", and permitting cycles lifts neither. There's
   no limit on memory.
@@ -40,5 +46,8 @@ None.
   reported if nothing else is wrong.
 - A new head that's ambiguous with several rules is reported against the earliest.
 - A failure's `turn` is none for a missing or circular request, and for a chain of one.
-- A new request is held to `max_growth` first, then to `max_requests`, and only then looked up. So
-  one that's over a limit isn't reported as missing.
+- A request that doesn't come to a step that's already there is held to `max_growth` first, then to
+  `max_requests`. So one that's over a limit isn't reported as missing, with or without `^`.
+- A failure's `beneath` is none unless a `^` premise is missing, even if one ran into a limit.
+- A premise may have spaces before and after its `^`.
+- One registry may be in a stack several times, and is a different layer each time.
