@@ -8,6 +8,7 @@ import ./core/registry
 import ./core/request
 import ./core/rule
 import ./core/search
+import ./core/stack
 import ./core/syntax
 import ./core/tree
 import ./core/unresolved
@@ -21,6 +22,7 @@ pub type Rule<Provider: Owned> = rule.Rule<Provider>
 pub type InvalidRule = rule.InvalidRule
 
 pub type Registry<Provider: Owned> = registry.Registry<Provider>
+pub type Stack<Provider: Owned> = stack.Stack<Provider>
 pub type Overlap = registry.Overlap
 pub type Choice<Provider: Owned> = registry.Choice<Provider>
 pub type Bindings = matching.Bindings

@@ -45,7 +45,12 @@ Overlap is Shown {
 }
 
 // A rule whose head matches a request, and what its variables stand for there.
-pub data Choice<Provider: Owned> { rule: Frozen<Rule<Provider>>, bindings: Bindings }
+pub data Choice<Provider: Owned> {
+  rule: Frozen<Rule<Provider>>,
+  bindings: Bindings,
+  // The layer that the rule is in. A lone registry is layer 0.
+  layer: Size = 0,
+}
 
 pub fn Registry.new() -> Registry<Provider> {
   claim result.rules.is_empty()

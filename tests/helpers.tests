@@ -1,4 +1,4 @@
-import providers { Limits, Registry, Request, Rule, Tree, Unresolved }
+import providers { Limits, Registry, Request, Rule, Stack, Tree, Unresolved }
 
 // Makes a registry from lines such as "pair: Show(P(?a, ?b)) <- Show(?a); Show(?b)". A rule
 // permits cycles if its name ends with "*".
@@ -12,6 +12,13 @@ pub fn registry_of(lines: [Str]) -> Registry<Text> {
   }
 
   registry
+}
+
+// Makes a stack from such lines for each layer, with the bottom first.
+pub fn stack_of(layers: [List<Str>]) -> Stack<Text> {
+  var stack = Stack.new(registry_of(layers[0]))
+  for lines in layers[1..] { stack = stack.with_layer(registry_of(lines)) }
+  stack
 }
 
 // Lists the steps in order, each with the positions of its premises.

@@ -1,0 +1,38 @@
+// Registries in layers, where a higher one overrides those beneath it.
+
+import ./matching { fits }
+import ./registry { Choice, Registry }
+import ./request { Request }
+import ./stack_view { StackView }
+
+// Layer 0 is the bottom. Stacks share their layers, so making one from another copies no rules.
+pub type Stack<Provider: Owned> { pub readonly layers: List<Frozen<Registry<Provider>>> }
+  where not layers.is_empty()
+
+pub fn Stack.new(take bottom: Registry<Provider>) -> Stack<Provider> {
+  claim result.layers.size == 1 and identical(result.layers[0].value, bottom)
+
+  Stack { layers: [Frozen.of(bottom)] }
+}
+
+// Returns a new stack, with the registry on top of this one's layers.
+pub fn Stack.with_layer(self, take top: Registry<Provider>) -> Stack<Provider> {
+  claim result.layers.size == @layers.size + 1
+    and identical(result.layers[..@layers.size], @layers)
+    and identical(result.layers[@layers.size].value, top)
+
+  Stack { layers: @layers + [Frozen.of(top)] }
+}
+
+// Returns the most specific matching rule of the highest layer that has one.
+pub fn Stack.choose(self, request: Request) -> Choice<Provider>? {
+  claim (result is not none) == any registry in @layers { registry.has_match(request) }
+  claim if result is some(choice) {
+    choice.layer < @layers.size
+      and fits(choice.rule.head, choice.bindings, request)
+      and @layers[choice.layer].prefers(choice.rule, request)
+      and every higher in choice.layer + 1..@layers.size { not @layers[higher].has_match(request) }
+  }
+
+  StackView.of(self).choose(request, beneath: none)
+}
