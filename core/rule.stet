@@ -2,7 +2,7 @@
 // premises.
 
 import ./pattern { Pattern, max_nesting }
-import ./syntax { SyntaxError }
+import ./syntax { SyntaxError, parse_premise }
 
 // The provider is whatever the user wants to get back, such as a name, a case or a function.
 pub type Rule<Provider: Owned> {
@@ -12,6 +12,8 @@ pub type Rule<Provider: Owned> {
   // Whether its premises may lead back to its own request. Its provider then has to be usable
   // before theirs have been built, as a pointer or a lazy value is.
   pub readonly permits_cycles: Bool,
+  // The positions of its `^` premises, which are only looked up in the layers beneath its own.
+  pub readonly looks_beneath: Set<Size>,
 }
   claim every premise in @premises {
     every name: Text {
@@ -36,12 +38,17 @@ pub fn Rule.new(
   take head: Pattern,
   take premises: List<Pattern> = [],
   permits_cycles: Bool = false,
+  looks_beneath: [Size] = [],
 ) -> Rule<Provider> fails InvalidRule {
+  require every position in looks_beneath { position < premises.size }
   claim if succeeds {
     identical(result.provider, provider)
       and result.head == head
       and result.premises == premises
       and result.permits_cycles == permits_cycles
+      and every position: Size {
+        result.looks_beneath.has(position) == looks_beneath.has(position)
+      }
   }
 
   claim if fails :unbound_variable(name) {
@@ -66,17 +73,26 @@ pub fn Rule.new(
     if not bound.has(name) { fail InvalidRule.unbound_variable(name) }
   }
 
-  Rule { provider, head, premises, permits_cycles }
+  Rule { provider, head, premises, permits_cycles, looks_beneath: Set.of(looks_beneath) }
 }
 
-// Makes a rule from text, as in Rule.parse("list", "Show(List(?item))", ["Show(?item)"]).
+// Makes a rule from text, as in Rule.parse("list", "Show(List(?item))", ["Show(?item)"]). A premise
+// that starts with "^" is only looked up in the layers beneath the rule's own.
 pub fn Rule.parse(
   take provider: Provider,
   head: Str,
   premises: [Str] = [],
   permits_cycles: Bool = false,
 ) -> Rule<Provider> fails SyntaxError | InvalidRule {
-  Rule.new(provider, Pattern.parse(head), premises.map(text => Pattern.parse(text)), permits_cycles)
+  head_pattern = Pattern.parse(head)
+  var patterns = List<Pattern>(), looks_beneath = List<Size>()
+  for position, text in premises {
+    (pattern, has_caret) = parse_premise(text)
+    patterns.push(pattern)
+    if has_caret { looks_beneath.push(position) }
+  }
+
+  Rule.new(provider, head_pattern, patterns, permits_cycles, looks_beneath)
 }
 
 fn add_variables(pattern: Pattern, edit names: Set<Text>) {

@@ -17,3 +17,32 @@ test "a pattern that's built in code has the same limit as one that's read" {
 
 expect "{InvalidRule.unbound_variable("a b")}" == `?"a b" is in a premise but not in the head`
 expect "{InvalidRule.too_deep}" == "a pattern is nested more than 1000 levels deep"
+
+test "a rule says which of its premises start with ^" {
+  rule = Rule.parse(1, "Logged(?x)", ["^Db", "Db", "^?x", " ^ Db"])
+  expect rule.looks_beneath.keys() == [0, 2, 3]
+  expect rule.premises.map(premise => "{premise}") == ["Db", "Db", "?x", "Db"]
+  expect Rule.parse(1, "Db", ["^?x"]) fails InvalidRule.unbound_variable("x")
+}
+
+test "a rule that's built in code can have such premises too" {
+  db = Pattern.node("Db", [])
+  expect Rule.new(1, db, [db, db], looks_beneath: [1]).looks_beneath.keys() == [1]
+  expect Rule.new(1, db, [db, db]).looks_beneath.is_empty()
+}
+
+test "^ is a syntax error anywhere but at the start of a premise" {
+  expect syntax.parse_request("^Db") fails SyntaxError { offset: 0, .. }
+  expect Rule.parse(1, "^Db") fails SyntaxError { offset: 0, .. }
+  expect Rule.parse(1, "Db", ["^^Db"]) fails SyntaxError { source: "^^Db", offset: 1, .. }
+  expect Rule.parse(1, "Db", ["List(^Db)"]) fails SyntaxError { offset: 5, .. }
+  expect Rule.parse(1, "Db", ["^"]) fails SyntaxError { offset: 1, .. }
+  expect Rule.parse(1, "Db", ["Db^"]) fails SyntaxError { offset: 2, .. }
+  expect Rule.parse(1, "?x", ["?^x"]) fails SyntaxError { offset: 1, .. }
+}
+
+test "^ in a quoted name is part of the name" {
+  rule = Rule.parse(1, "Db", [`"^Db"`])
+  expect rule.premises == [Pattern.node("^Db", [])] and rule.looks_beneath.is_empty()
+  expect "{rule.premises[0]}" == `"^Db"`
+}

@@ -1,5 +1,6 @@
-// Reads patterns and requests from text.
+// Reads patterns, premises and requests from text.
 //
+//   premise = [ "^" ] tree
 //   tree = "?" name | name [ "(" [ tree { "," tree } ] ")" ]
 //   name = letters, digits, "_" and ".", or a JSON string of whole characters
 
@@ -16,17 +17,28 @@ SyntaxError is Shown {
   fn text(self) -> Text { "{@message} at byte {@offset} of {names.quoted(@source)}" }
 }
 
-pub fn parse_pattern(source: Str) -> Pattern { parse(source, allows_variables: true) }
+pub fn parse_pattern(source: Str) -> Pattern {
+  parse_rest(source, scan.new(source), allows_variables: true)
+}
 
-pub fn parse_request(source: Str) -> Request { to_request(parse(source, allows_variables: false)) }
+// Returns the premise's pattern, and whether a "^" comes before it.
+pub fn parse_premise(source: Str) -> (Pattern, Bool) {
+  var input = scan.new(source)
+  looks_beneath = input.eat_token("^")
+  (parse_rest(source, input, allows_variables: true), looks_beneath)
+}
+
+pub fn parse_request(source: Str) -> Request {
+  to_request(parse_rest(source, scan.new(source), allows_variables: false))
+}
 
 fn to_request(pattern: Pattern) -> Request {
   :node(name, arguments) = pattern else panic("the parser refuses a variable in a request")
   Request(name, arguments.map(to_request))
 }
 
-fn parse(source: Str, allows_variables: Bool) -> Pattern {
-  var input = scan.new(source)
+// Reads what `input` has left of the source, which has to be one tree.
+fn parse_rest(source: Str, take input: scan.Scanner, allows_variables: Bool) -> Pattern {
   {
     pattern = read_tree(edit input, allows_variables)
     input.expect_end()
