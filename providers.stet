@@ -9,6 +9,7 @@ import ./core/request
 import ./core/rule
 import ./core/search
 import ./core/stack
+import ./core/stack_view
 import ./core/syntax
 import ./core/tree
 import ./core/unresolved
@@ -32,3 +33,7 @@ pub type Tree<Provider: Owned> = tree.Tree<Provider>
 pub type Step<Provider: Owned> = tree.Step<Provider>
 pub type Unresolved = unresolved.Unresolved
 pub type Reason = unresolved.Reason
+
+// The claims about trees and failures are stated with these. Only a caller's proofs need them.
+pub type StackView<Provider: Owned> = stack_view.StackView<Provider>
+pub type Provided = stack_view.Provided

@@ -9,8 +9,9 @@ import ./request { Request }
 import ./rule { Rule }
 import ./search { Limits }
 import ./specificity { covers, is_more_specific }
-import ./tree { Tree, asks_for }
-import ./unresolved { Unresolved, is_chain_from }
+import ./stack_view { StackView }
+import ./tree { Tree }
+import ./unresolved { Unresolved }
 
 // Of any two heads that match one request, one is strictly more specific.
 pub type Registry<Provider: Owned> {
@@ -127,23 +128,6 @@ pub spec fn Registry.has_match(self, request: Request) -> Bool {
   any rule in @rules { matches(rule.head, request) }
 }
 
-// Whether `next` is one of the premises of the best rule for the request.
-pub spec fn Registry.needs(self, request: Request, next: Request) -> Bool {
-  opaque
-
-  any rule in @rules {
-    @prefers(rule, request) and any bindings: Bindings {
-      fits(rule.head, bindings, request)
-        and any premise in rule.premises { asks_for(premise, bindings, next) }
-    }
-  }
-}
-
-// Whether the best rule for the request is one that doesn't permit cycles.
-pub spec fn Registry.forbids_cycles_at(self, request: Request) -> Bool {
-  any rule in @rules { @prefers(rule, request) and not rule.permits_cycles }
-}
-
 // Returns the most specific rule whose head matches the request, without looking at its premises.
 pub fn Registry.choose(self, request: Request) -> Choice<Provider>? {
   claim (result is not none) == @has_match(request)
@@ -180,10 +164,8 @@ pub fn Registry.choose(self, request: Request) -> Choice<Provider>? {
 pub fn Registry.resolve(self, request: Request, limits: Limits = Limits {}) -> Tree<Provider>
     fails Unresolved {
   claim terminates
-  claim if succeeds { result.answers(self, request, limits) }
-  claim if fails Unresolved { reason, chain, .. } {
-    is_chain_from(self, request, chain) and reason.is_true_of(chain, self, limits)
-  }
+  claim if succeeds { result.answers(StackView.alone(self), request, limits) }
+  claim if fails Unresolved(failure) { failure.is_true_of(StackView.alone(self), request, limits) }
 
-  search.resolve(self, request, limits)
+  search.resolve(StackView.alone(self), request, limits)
 }

@@ -95,6 +95,11 @@ pub fn Rule.parse(
   Rule.new(provider, head_pattern, patterns, permits_cycles, looks_beneath)
 }
 
+// The layer that this premise is looked up beneath, if any, when the rule is in `own_layer`.
+internal fn Rule.beneath(self, premise: Size, own_layer: Size) -> Size? {
+  if @looks_beneath.has(premise) { own_layer } else { none }
+}
+
 fn add_variables(pattern: Pattern, edit names: Set<Text>) {
   max_depth max_nesting
   claim if succeeds {

@@ -4,10 +4,11 @@
 import graph
 import ./matching { fill, fits }
 import ./pattern { Pattern }
-import ./registry { Registry }
+import ./registry { Choice }
 import ./request { Fingerprint, Request }
-import ./tree { Step, Tree, arrange, asks_for, have_different_requests, needs_of }
-import ./unresolved { Reason, Requests, Unresolved, is_chain_from }
+import ./stack_view { Provided, StackView }
+import ./tree { Step, Tree, are_different, arrange, asks_for, needs_of }
+import ./unresolved { Reached, Reason, Unresolved }
 
 part lemmas/search
 
@@ -16,8 +17,8 @@ part lemmas/search
 pub data Limits {
   // How many levels deeper than the first request another may be.
   max_growth: Size = 1_000,
-  // How many different requests there may be. This stops those that grow too slowly for the other
-  // limit, as a binary counter does.
+  // How many steps there may be. This stops requests that grow too slowly for the other limit, as a
+  // binary counter does.
   max_requests: Size = 1_000_000,
 }
 
@@ -25,11 +26,13 @@ type Search<Provider: Owned> {
   limits: Limits,
   root: ProofOnly<Request>,
   root_depth: Int,
-  // In the order that their requests first came up.
+  // In the order that they first came up.
   steps: List<Step<Provider>> = [],
   // One for each step.
   visits: List<Visit> = [],
-  positions: Map<Fingerprint, Size> = Map(),
+  // The step that a request comes to when it may look in this many layers. A step is always listed
+  // for the layers up to its own, which is how lookups from different heights share it.
+  positions: Map<(Fingerprint, Size), Size> = Map(),
 }
   claim @visits.size == @steps.size
   claim every at, visit in @visits {
@@ -45,44 +48,44 @@ type Visit {
   is_open: Bool = true,
 }
 
+// A lookup comes to a step that's already there, or else to the rule for a new one, if any.
+type Lookup<Provider: Owned> = known(Size) | new(Choice<Provider>?)
+
 pub fn resolve<Provider: Owned>(
-  registry: Registry<Provider>,
+  stack: StackView<Provider>,
   request: Request,
   limits: Limits,
 ) -> Tree<Provider> {
   claim terminates
-  claim if succeeds { result.answers(registry, request, limits) }
-  claim if fails Unresolved { reason, chain, .. } {
-    is_chain_from(registry, request, chain) and reason.is_true_of(chain, registry, limits)
-  }
+  claim if succeeds { result.answers(stack, request, limits) }
+  claim if fails Unresolved(failure) { failure.is_true_of(stack, request, limits) }
 
   var search = Search<Provider> { limits, root: proof_only(request), root_depth: request.depth }
-  var current: Size? = search.open(registry, request, none)
+  choice = stack.choose(request, beneath: none)
+  var current: Size? = search.open(stack, request, choice, parent: none, beneath: none)
   while current is some(position) {
     invariant search.is_sound(current) and search.steps.size > 0
 
     // These are what make the tree, or the chain that it stops with, the right one.
-    invariant search.is_faithful(registry)
+    invariant search.is_faithful(stack)
       and search.knows_its_permits()
-      and search.descends_from(request, registry)
+      and search.descends_from(request, stack)
     decreases (search.limits.max_requests - search.steps.size, search.work_left())
 
-    current = search.advance(registry, position)
+    current = search.advance(stack, position)
   }
 
-  search.tree(proof_only(registry))
+  search.tree(stack)
 }
 
 // Takes up a step's next premise, or closes the step if it has no more. Returns the step to work on
 // next, if any.
-fn Search.advance(edit self, registry: Registry<Provider>, current: Size) -> Size? {
-  proved require @is_sound(current) and @is_faithful(registry)
-  proved require @descends_from(@root, registry) and @knows_its_permits()
-  claim if succeeds { @is_sound(result) and @is_faithful(registry) }
-  claim if succeeds { @descends_from(@root, registry) and @knows_its_permits() }
-  claim if fails Unresolved { reason, chain, .. } {
-    is_chain_from(registry, @root, chain) and reason.is_true_of(chain, registry, @limits)
-  }
+fn Search.advance(edit self, stack: StackView<Provider>, current: Size) -> Size? {
+  proved require @is_sound(current) and @is_faithful(stack)
+  proved require @descends_from(@root, stack) and @knows_its_permits()
+  claim if succeeds { @is_sound(result) and @is_faithful(stack) }
+  claim if succeeds { @descends_from(@root, stack) and @knows_its_permits() }
+  claim if fails Unresolved(failure) { failure.is_true_of(stack, @root, @limits) }
 
   claim if succeeds {
     @steps.size == old @steps.size and @work_left() < (old self).work_left()
@@ -98,20 +101,40 @@ fn Search.advance(edit self, registry: Registry<Provider>, current: Size) -> Siz
   }
 
   request = fill(premise, step.bindings)
-  proof premise_is_needed(registry, step, step.premises.size, request)
-  if @positions.get(request.fingerprint()) is some(known) {
-    if @closes_forbidden_cycle(current, known) {
-      proof cycle_is_forbidden(self, registry, current, known, request)
-      fail @stopped(:circular, current, request)
+  beneath = step.rule.beneath(step.premises.size, step.layer)
+  proof premise_is_needed(stack, step, step.premises.size, request)
+  match @look_up(stack, request, beneath) {
+    :known(known) => {
+      if @closes_forbidden_cycle(current, known) {
+        path = @path_to(current)
+        proof cycle_is_forbidden(self, stack, current, known, path)
+        fail @circular_along(path + [known])
+      }
+
+      @steps[current].premises.push(known)
+      current
     }
-
-    @steps[current].premises.push(known)
-    return current
+    :new(choice) => {
+      opened = @open(stack, request, choice, current, beneath)
+      @steps[current].premises.push(opened)
+      opened
+    }
   }
+}
 
-  opened = @open(registry, request, current)
-  @steps[current].premises.push(opened)
-  opened
+// Only chooses a rule the first time that a request is looked up in the same layers.
+fn Search.look_up(
+  edit self,
+  stack: StackView<Provider>,
+  request: Request,
+  beneath: Size?,
+) -> Lookup<Provider> {
+  key = (request.fingerprint(), stack.reach(beneath))
+  if @positions.get(key) is some(known) { return :known(known) }
+  choice = stack.choose(request, beneath) else return :new(none)
+  known = @positions.get((request.fingerprint(), choice.layer + 1)) else return :new(choice)
+  @positions[key] = known
+  :known(known)
 }
 
 // Whether `known` is on the path to `current`, with no rule between them that permits cycles. The
@@ -121,23 +144,30 @@ fn Search.closes_forbidden_cycle(self, current: Size, known: Size) -> Bool {
   @visits[known].is_open and not is_permitted
 }
 
-// Adds a step for a request that hasn't come up before, and returns its position.
-fn Search.open(edit self, registry: Registry<Provider>, request: Request, parent: Size?) -> Size {
-  proved require @is_faithful(registry) and @descends_from(@root, registry)
-  proved require @calls_for(parent, request, @root, registry)
-  proved require not @positions.has(request.fingerprint())
-  claim if fails Unresolved { reason, chain, .. } {
-    is_chain_from(registry, @root, chain) and reason.is_true_of(chain, registry, @limits)
-  }
+// Adds a step that hasn't come up before, and returns its position.
+fn Search.open(
+  edit self,
+  stack: StackView<Provider>,
+  request: Request,
+  take choice: Choice<Provider>?,
+  parent: Size?,
+  beneath: Size?,
+) -> Size {
+  proved require @is_faithful(stack) and @descends_from(@root, stack)
+  proved require @calls_for(parent, request, beneath, stack)
+  proved require stack.is_best(choice, request, beneath) and @is_new(request, choice)
+  claim if fails Unresolved(failure) { failure.is_true_of(stack, @root, @limits) }
 
-  proof steps_are_counted(self, registry, @root, request)
+  proof steps_are_counted(self, stack, request, beneath, choice)
   if @exceeded_limit(request) is some(reason) { fail @stopped(reason, parent, request) }
-  choice = registry.choose(request) else fail @stopped(:missing, parent, request)
+  Choice { rule, bindings, layer } =
+    take choice else fail @stopped(:missing, parent, request, beneath)
   position = @steps.size
-  last_permit = if choice.rule.permits_cycles { some(position) } else { @last_permit_at(parent) }
-  @steps.push(Step { request, rule: choice.rule, bindings: choice.bindings, premises: [] })
+  last_permit = if rule.permits_cycles { some(position) } else { @last_permit_at(parent) }
+  @steps.push(Step { request, rule, bindings, premises: [], layer })
   @visits.push(Visit { parent, last_permit })
-  @positions[request.fingerprint()] = position
+  @positions[(request.fingerprint(), layer + 1)] = position
+  @positions[(request.fingerprint(), stack.reach(beneath))] = position
   position
 }
 
@@ -149,9 +179,17 @@ fn Search.exceeded_limit(self, next: Request) -> Reason? {
   none
 }
 
-fn Search.stopped(self, reason: Reason, parent: Size?, request: Request) -> Unresolved {
-  claim result.reason == reason and any path: List<Size> {
-    @is_path_to(parent, path) and identical(result.chain, @requests_at(path) + [request])
+fn Search.stopped(
+  self,
+  reason: Reason,
+  parent: Size?,
+  request: Request,
+  beneath: Size? = none,
+) -> Unresolved {
+  claim result.reason == reason and result.beneath == beneath and any path: List<Size> {
+    @is_path_to(parent, path)
+      and identical(result.chain, @requests_at(path) + [request])
+      and result.layers == @layers_at(path)
   }
 
   path = @path_to(parent)
@@ -159,15 +197,28 @@ fn Search.stopped(self, reason: Reason, parent: Size?, request: Request) -> Unre
     reason,
     chain: path.map(position => @steps[position].request) + [request],
     turn: if reason is :growing(_) | :too_many(_) { @turn_on(path) } else { none },
+    layers: path.map(position => @steps[position].layer),
+    beneath,
   }
 }
 
-// The last place on the path whose rule isn't used earlier on it. A rule is known by its head,
-// since a registry refuses a second rule with the same one.
+fn Search.circular_along(self, path: [Size]) -> Unresolved {
+  claim @reports_cycle(result, path)
+
+  Unresolved {
+    reason: :circular,
+    chain: path.map(position => @steps[position].request),
+    layers: path.map(position => @steps[position].layer),
+  }
+}
+
+// The last place on the path whose rule isn't used earlier on it. A rule is known by its layer and
+// its head, since a registry refuses a second rule with the same head.
 fn Search.turn_on(self, path: [Size]) -> Size? {
-  var used = Set<Pattern>(), turn: Size? = none
+  var used = Set<(Size, Pattern)>(), turn: Size? = none
   for at, position in path {
-    if used.add(@steps[position].rule.head) { turn = at }
+    step = @steps[position]
+    if used.add((step.layer, step.rule.head)) { turn = at }
   }
 
   turn
@@ -198,13 +249,11 @@ fn Search.path_to(self, last: Size?) -> List<Size> {
 //
 // This can still find a forbidden cycle. If A needs Lazy(B) and then B, and B needs A, the search
 // first reaches B by a permitted cycle, and then shares that step without going around again.
-fn Search.tree(self, registry: ProofOnly<Registry<Provider>>) -> Tree<Provider> {
-  proved require @is_sound(none) and @steps.size > 0 and have_different_requests(@steps)
-  proved require @is_faithful(registry) and @descends_from(@root, registry)
+fn Search.tree(self, stack: StackView<Provider>) -> Tree<Provider> {
+  proved require @is_sound(none) and @steps.size > 0 and are_different(@steps)
+  proved require @is_faithful(stack) and @descends_from(@root, stack)
   claim if succeeds { result.is_made_of(@steps) }
-  claim if fails Unresolved { reason, chain, .. } {
-    is_chain_from(registry, @root, chain) and reason.is_true_of(chain, registry, @limits)
-  }
+  claim if fails Unresolved(failure) { failure.is_true_of(stack, @root, @limits) }
 
   needs = needs_of(@steps)
   component_of = needs.strongly_connected_components().labels
@@ -214,7 +263,7 @@ fn Search.tree(self, registry: ProofOnly<Registry<Provider>>) -> Tree<Provider> 
   })
 
   order = needs_first.reverse_toposort() catch graph.Cycle(cycle) {
-    fail @circular(registry, cycle.nodes)
+    fail @circular(stack, cycle.nodes)
   }
 
   arrange(@steps, order)
@@ -222,10 +271,9 @@ fn Search.tree(self, registry: ProofOnly<Registry<Provider>>) -> Tree<Provider> 
 
 // Reports a cycle by a chain that enters it at its earliest step, since the path to that one can't
 // pass through any of the others.
-fn Search.circular(self, registry: ProofOnly<Registry<Provider>>, cycle: [u32]) -> Unresolved {
-  proved require @is_sound(none) and @is_faithful(registry) and @descends_from(@root, registry)
-  claim is_chain_from(registry, @root, result.chain)
-  claim result.reason.is_true_of(result.chain, registry, @limits)
+fn Search.circular(self, stack: StackView<Provider>, cycle: [u32]) -> Unresolved {
+  proved require @is_sound(none) and @is_faithful(stack) and @descends_from(@root, stack)
+  claim result.is_true_of(stack, @root, @limits)
 
   entry = cycle.find_min_by(position => position) else panic("a cycle has a step")
   var around = List<Size>()
@@ -235,8 +283,8 @@ fn Search.circular(self, registry: ProofOnly<Registry<Provider>>, cycle: [u32]) 
   }
 
   lead = @path_to(@visits[around[0]].parent)
-  proof lap_is_real(self, registry, lead, around)
-  Unresolved { reason: :circular, chain: (lead + around).map(position => @steps[position].request) }
+  proof lap_is_real(self, stack, lead, around)
+  @circular_along(lead + around)
 }
 
 // Whether the path ends where it began, and each step has the next as a premise but doesn't permit

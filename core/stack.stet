@@ -3,7 +3,10 @@
 import ./matching { fits }
 import ./registry { Choice, Registry }
 import ./request { Request }
+import ./search { Limits }
 import ./stack_view { StackView }
+import ./tree { Tree }
+import ./unresolved { Unresolved }
 
 // Layer 0 is the bottom. Stacks share their layers, so making one from another copies no rules.
 pub type Stack<Provider: Owned> { pub readonly layers: List<Frozen<Registry<Provider>>> }
@@ -35,4 +38,16 @@ pub fn Stack.choose(self, request: Request) -> Choice<Provider>? {
   }
 
   StackView.of(self).choose(request, beneath: none)
+}
+
+// Chooses a rule for the request, and then for each of its premises in turn. A `^` premise is
+// looked up beneath its own rule's layer, and any other from the top. If a premise can't be met, no
+// other rule or layer is tried.
+pub fn Stack.resolve(self, request: Request, limits: Limits = Limits {}) -> Tree<Provider>
+    fails Unresolved {
+  claim terminates
+  claim if succeeds { result.answers(StackView.of(self), request, limits) }
+  claim if fails Unresolved(failure) { failure.is_true_of(StackView.of(self), request, limits) }
+
+  search.resolve(StackView.of(self), request, limits)
 }

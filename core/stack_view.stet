@@ -1,10 +1,11 @@
 // Looks a request up in the layers of a stack, or in a lone registry as layer 0.
 
-import ./matching { fits }
+import ./matching { Bindings, fits }
 import ./registry { Choice, Registry }
-import ./request { Request }
+import ./request { Fingerprint, Request }
 import ./rule { Rule }
 import ./stack { Stack }
+import ./tree { asks_for }
 
 // It borrows its layers, since making a real Stack of a lone registry would copy all of that
 // registry for each request.
@@ -67,7 +68,7 @@ pub spec fn StackView.is_best(
     }
 }
 
-pub fn StackView.choose(self, request: Request, beneath: Size?) -> Choice<Provider>? {
+internal fn StackView.choose(self, request: Request, beneath: Size?) -> Choice<Provider>? {
   claim @is_best(result, request, beneath)
 
   for layer in reverse 0..@reach(beneath) {
@@ -78,4 +79,69 @@ pub fn StackView.choose(self, request: Request, beneath: Size?) -> Choice<Provid
   }
 
   none
+}
+
+// A request together with the layer that provides it, which is what tells steps apart.
+pub spec data Provided { request: Request, layer: Size }
+
+// Whether the layer is within reach and has a match, and no higher one within reach does.
+pub spec fn StackView.finds(self, found: Provided, beneath: Size?) -> Bool {
+  found.layer < @reach(beneath)
+    and @has_match(found.layer, found.request)
+    and @passes_over(found.request.fingerprint(), found.layer + 1, @reach(beneath))
+}
+
+// Whether the layers in `start..end` have no match for the request. It's known by its fingerprint,
+// since a shared step's request is only equal to the one that was looked up.
+pub spec fn StackView.passes_over(self, key: Fingerprint, start: Int, end: Int) -> Bool {
+  every layer in start..end { @lacks(layer, key) }
+}
+
+pub spec fn StackView.lacks(self, layer: Int, key: Fingerprint) -> Bool {
+  any request: Request {
+    request.fingerprint() == key and not @has_match(layer, request)
+  }
+}
+
+// Whether `next` is a premise of that layer's best rule for `from`, and is to be looked up there.
+pub spec fn StackView.needs(self, from: Provided, next: Request, beneath: Size?) -> Bool {
+  opaque
+
+  from.layer < @size() and any rule in @at(from.layer).rules {
+    @prefers(from.layer, rule, from.request) and any bindings: Bindings {
+      fits(rule.head, bindings, from.request) and any at, premise in rule.premises {
+        asks_for(premise, bindings, next) and beneath == rule.beneath(at, from.layer)
+      }
+    }
+  }
+}
+
+// Whether `next` may be asked for after `from`: as its premise, or as the root if nothing is
+// before.
+pub spec fn StackView.calls_for(
+  self,
+  root: Request,
+  from: Provided?,
+  next: Request,
+  beneath: Size?,
+) -> Bool {
+  if from is some(parent) {
+    @needs(parent, next, beneath)
+  } else {
+    identical(next, root) and beneath is none
+  }
+}
+
+// Whether `next` may be asked for after `from`, and has the layer that the lookup finds.
+pub spec fn StackView.leads_to(self, root: Request, from: Provided?, next: Provided) -> Bool {
+  any beneath: Size? {
+    @calls_for(root, from, next.request, beneath) and @finds(next, beneath)
+  }
+}
+
+// Whether the layer's best rule for the request is one that doesn't permit cycles.
+pub spec fn StackView.forbids_cycles_at(self, step: Provided) -> Bool {
+  step.layer < @size() and any rule in @at(step.layer).rules {
+    @prefers(step.layer, rule, step.request) and not rule.permits_cycles
+  }
 }

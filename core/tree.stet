@@ -3,10 +3,10 @@
 import graph { Graph }
 import ./matching { Bindings, fits }
 import ./pattern { Pattern }
-import ./registry { Registry }
 import ./request { Request }
 import ./rule { Rule }
 import ./search { Limits }
+import ./stack_view { Provided, StackView }
 
 // Deeper lines of an outline give their level as a number, or a long chain would be mostly spaces.
 const max_indent = 32
@@ -17,10 +17,12 @@ pub data Step<Provider: Owned> {
   bindings: Bindings,
   // For each of the rule's premises, the position of the step that provides it.
   premises: List<Size>,
+  // The layer that the rule is in.
+  layer: Size = 0,
 }
 
-// A request has one step, however many others need it. `root` is the position of the one that was
-// asked for.
+// A request has one step for each layer that provides it, however many others need that. `root` is
+// the position of the one that was asked for.
 //
 // A step comes after its premises, so a loop over the steps can build them all. The one exception
 // is a premise that leads back to its step, if that step's own rule permits cycles.
@@ -28,25 +30,29 @@ pub type Tree<Provider: Owned> { pub readonly steps: List<Step<Provider>>, pub r
   where is_buildable(steps)
   claim @root < @steps.size
   claim every step in @steps { step.is_complete() and step.follows_its_rule(@steps) }
-  claim have_different_requests(@steps)
+  claim are_different(@steps)
 
-// Whether this is the tree for the request, with the registry's best rule at each step, and is
-// within the limits. The claims on Tree say the rest.
+// Whether this is the tree for the request, with the best rule of the right layer at each step, and
+// is within the limits. The claims on Tree say the rest.
 pub spec fn Tree.answers(
   self,
-  registry: Registry<Provider>,
+  stack: StackView<Provider>,
   request: Request,
   limits: Limits,
 ) -> Bool {
-  @steps[@root].request == request and @steps.size <= limits.max_requests and every step in @steps {
-    registry.prefers(step.rule, step.request)
-      and step.request.depth <= request.depth + limits.max_growth
-  }
+  @steps[@root].request == request
+    and stack.finds(@steps[@root].provided(), none)
+    and @steps.size <= limits.max_requests
+    and every step in @steps {
+      stack.prefers(step.layer, step.rule, step.request)
+        and step.uses_the_right_layers(@steps, stack)
+        and step.request.depth <= request.depth + limits.max_growth
+    }
 }
 
-pub spec fn have_different_requests<Provider: Owned>(steps: [Step<Provider>]) -> Bool {
+pub spec fn are_different<Provider: Owned>(steps: [Step<Provider>]) -> Bool {
   every later, step in steps {
-    every earlier in 0..later { steps[earlier].request != step.request }
+    every earlier in 0..later { steps[earlier].provided() != step.provided() }
   }
 }
 
@@ -90,6 +96,19 @@ pub fn needs_of<Provider: Owned>(steps: [Step<Provider>]) -> Graph {
   Graph.of(steps, (edit edges, step) => edges.add_all(step.premises))
 }
 
+pub spec fn Step.provided(self) -> Provided { Provided { request: @request, layer: @layer } }
+
+// Whether each premise so far has its step in the highest layer that it may look in and matches.
+pub spec fn Step.uses_the_right_layers(
+  self,
+  steps: [Step<Provider>],
+  stack: StackView<Provider>,
+) -> Bool {
+  every at, position in @premises {
+    position < steps.size and stack.finds(steps[position].provided(), @rule.beneath(at, @layer))
+  }
+}
+
 // Whether each of the rule's premises has been given a step.
 pub spec fn Step.is_complete(self) -> Bool { @premises.size == @rule.premises.size }
 
@@ -108,19 +127,31 @@ pub spec fn asks_for(premise: Pattern, bindings: Bindings, request: Request) -> 
   any made: Request { fits(premise, bindings, made) and made == request }
 }
 
-// Whether the tree has these steps' requests and rules, with the first as its root.
+// Whether the tree has these steps with the same premises, and the first as its root.
 pub spec fn Tree.is_made_of(self, steps: [Step<Provider>]) -> Bool {
-  @steps.size == steps.size and @steps[@root].request == steps[0].request and every step in @steps {
+  @steps.size == steps.size and @steps[@root].stands_for(steps[0]) and every step in @steps {
     any original in steps {
-      identical(step.request, original.request) and identical(step.rule, original.rule)
+      step.stands_for(original) and every at, premise in original.premises {
+        premise < steps.size
+          and step.premises[at] < @steps.size
+          and @steps[step.premises[at]].stands_for(steps[premise])
+      }
     }
   }
+}
+
+// Whether these are the same step, wherever their premises have been put.
+spec fn Step.stands_for(self, original: Step<Provider>) -> Bool {
+  identical(@request, original.request)
+    and identical(@rule, original.rule)
+    and @layer == original.layer
+    and @premises.size == original.premises.size
 }
 
 // Makes a tree of the steps at the positions in `order`, which has each of them once. The first of
 // `steps` is the root.
 pub fn arrange<Provider: Owned>(steps: [Step<Provider>], order: [u32]) -> Tree<Provider> {
-  proved require order.size == steps.size and have_different_requests(steps)
+  proved require order.size == steps.size and are_different(steps)
   proved require steps.size > 0 and every position in order { position < steps.size }
   proved require every position in 0..steps.size {
     any at in 0..order.size { order[at] == position }

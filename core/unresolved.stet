@@ -1,8 +1,8 @@
 // Why a request has no tree.
 
-import ./registry { Registry }
 import ./request { Request }
 import ./search { Limits }
+import ./stack_view { Provided, StackView }
 
 // How many requests a message shows from the start of a chain.
 const opening_size = 5
@@ -21,65 +21,115 @@ pub data Unresolved {
   // If the chain ran into a limit, the position of its latest request whose rule no earlier one on
   // it used. No rule was chosen for the last, so a chain of one has no turn.
   turn: Size? = none,
+  // `layers.get(at)` is the layer that provides `chain[at]`. The last request has none, unless it's
+  // circular.
+  layers: List<Size> = [],
+  // If a `^` premise is missing, the layer that it looked beneath.
+  beneath: Size? = none,
 } where not chain.is_empty()
 
 pub type Reason =
-  // No head matches the chain's last request.
+  // No head matches the chain's last request, in the layers that it may look in.
   | missing
-  // The chain's last request also comes earlier in it, and no rule in between permits cycles.
+  // The chain's last step also comes earlier in it, and no rule in between permits cycles.
   | circular
   // The chain's last request is deeper than the first by more than this `max_growth`.
   | growing(Size)
-  // The chain's last request would have been one more than this `max_requests`.
+  // The chain's last request would have been one step more than this `max_requests`.
   | too_many(Size)
 
-// Whether the chain starts at the request, and each link is a premise of the one before.
-pub spec fn is_chain_from<Provider: Owned>(
-  registry: Registry<Provider>,
-  request: Request,
-  chain: [Request],
-) -> Bool {
-  chain.size > 0
-    and identical(chain[0], request)
-    and every at in 1..chain.size { registry.needs(chain[at - 1], chain[at]) }
-}
-
-pub spec fn Reason.is_true_of<Provider: Owned>(
+// Whether this is a real chain from the request, and its reason is true of its end.
+pub spec fn Unresolved.is_true_of<Provider: Owned>(
   self,
-  chain: [Request],
-  registry: Registry<Provider>,
+  stack: StackView<Provider>,
+  root: Request,
   limits: Limits,
 ) -> Bool {
-  last = chain.last() else return false
-  match self {
-    :missing => not registry.has_match(last)
-    :circular => any start in 0..chain.size - 1 {
-      chain[start] == last
-        and every at in start..chain.size - 1 { registry.forbids_cycles_at(chain[at]) }
+  @is_chain_from(stack, root) and @has_true_reason(stack, root, limits)
+}
+
+// Whether the chain starts at the request, and each place that should have a layer has the right
+// one and is a premise of the one before.
+pub spec fn Unresolved.is_chain_from<Provider: Owned>(
+  self,
+  stack: StackView<Provider>,
+  root: Request,
+) -> Bool {
+  identical(@chain[0], root)
+    and @layers.size == (if @reason is :circular { @chain.size } else { @chain.size - 1 })
+    and every at in 0..@layers.size { stack.leads_to(root, @before(at), @provided(at)) }
+}
+
+// Whether the last request is one that's asked for there, and has the trouble that's reported.
+pub spec fn Unresolved.has_true_reason<Provider: Owned>(
+  self,
+  stack: StackView<Provider>,
+  root: Request,
+  limits: Limits,
+) -> Bool {
+  require @layers.size == if @reason is :circular { @chain.size } else { @chain.size - 1 }
+
+  end = @chain.size - 1
+  last = @chain[end]
+  (@reason is :missing or @beneath is none) and match @reason {
+    :missing => {
+      stack.calls_for(root, @before(end), last, @beneath) and stack.is_highest(none, last, @beneath)
     }
-    :growing(limit) => limit == limits.max_growth and last.depth > chain[0].depth + limit
-    :too_many(limit) => limit == limits.max_requests and any others: Requests {
-      others.all.size == limit and others.come_from(chain[0], registry) and not others.has(last)
+    :circular => any start in 0..end {
+      @provided(start) == @provided(end)
+        and every at in start..end { stack.forbids_cycles_at(@provided(at)) }
+    }
+    :growing(limit) => {
+      limit == limits.max_growth
+        and last.depth > root.depth + limit
+        and any beneath: Size? { stack.calls_for(root, @before(end), last, beneath) }
+    }
+    :too_many(limit) => limit == limits.max_requests and any beneath: Size? {
+      stack.calls_for(root, @before(end), last, beneath) and any others: Reached {
+        others.all.size == limit
+          and others.come_from(root, stack)
+          and not others.has_step_for(last, beneath, stack)
+      }
     }
   }
 }
 
-pub spec data Requests { all: List<Request> }
+pub spec fn Unresolved.provided(self, at: Int) -> Provided {
+  require 0 <= at < min(@chain.size, @layers.size)
 
-pub spec fn Requests.has(self, request: Request) -> Bool {
-  any own in @all { own == request }
+  Provided { request: @chain[at], layer: @layers[at] }
+}
+
+pub spec fn Unresolved.before(self, at: Int) -> Provided? {
+  require 0 <= at <= min(@chain.size, @layers.size)
+
+  if at == 0 { none } else { @provided(at - 1) }
+}
+
+pub spec data Reached { all: List<Provided> }
+
+// Whether looking up the request would come to one of these.
+pub spec fn Reached.has_step_for<Provider: Owned>(
+  self,
+  request: Request,
+  beneath: Size?,
+  stack: StackView<Provider>,
+) -> Bool {
+  any own in @all {
+    own.request == request and stack.is_highest(own.layer, request, beneath)
+  }
 }
 
 // Whether these are all different, and each is the root or is needed by an earlier one.
-pub spec fn Requests.come_from<Provider: Owned>(
+pub spec fn Reached.come_from<Provider: Owned>(
   self,
   root: Request,
-  registry: Registry<Provider>,
+  stack: StackView<Provider>,
 ) -> Bool {
-  every at, request in @all {
-    (every earlier in 0..at { @all[earlier] != request })
-      and (identical(request, root)
-        or any earlier in 0..at { registry.needs(@all[earlier], request) })
+  every at, step in @all {
+    (every earlier in 0..at { @all[earlier] != step })
+      and (stack.leads_to(root, none, step)
+        or any earlier in 0..at { stack.leads_to(root, @all[earlier], step) })
   }
 }
 

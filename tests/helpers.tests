@@ -35,3 +35,8 @@ pub fn failure(registry: Registry<Text>, request: Str, limits: Limits = Limits {
   _ = registry.resolve(Request.parse(request), limits) catch Unresolved(found) { return found }
   none
 }
+
+pub fn stack_failure(stack: Stack<Text>, request: Str, limits: Limits = Limits {}) -> Unresolved {
+  _ = stack.resolve(Request.parse(request), limits) catch Unresolved(found) { return found }
+  panic("it was resolved")
+}

@@ -8,7 +8,7 @@ spec fn Search.is_sound(self, current: Size?) -> Bool {
   (every step in @steps { step.follows_its_rule(@steps) })
     and (every at, visit in @visits { visit.is_open or @steps[at].is_complete() })
     and (every key, at in @positions {
-      at < @steps.size and @steps[at].request.fingerprint() == key
+      at < @steps.size and @steps[at].request.fingerprint() == key.0
     })
     and is_last_open(@visits, current, @visits.size)
     and every at, visit in @visits {
@@ -16,13 +16,21 @@ spec fn Search.is_sound(self, current: Size?) -> Bool {
     }
 }
 
-// Each request has one step, which has the best rule for it and is within the limits.
-spec fn Search.is_faithful(self, registry: Registry<Provider>) -> Bool {
-  @steps.size <= @limits.max_requests and every at, step in @steps {
-    @positions.get(step.request.fingerprint()) == at
-      and registry.prefers(step.rule, step.request)
-      and step.request.depth <= @root_depth + @limits.max_growth
-  }
+// No step is there twice. Each has its layer's best rule and is within the limits, and its premises
+// and the lookups that are remembered have come to the right layers.
+spec fn Search.is_faithful(self, stack: StackView<Provider>) -> Bool {
+  @steps.size <= @limits.max_requests
+    and (every at, step in @steps {
+      @positions.get((step.request.fingerprint(), step.layer + 1)) == at
+        and stack.prefers(step.layer, step.rule, step.request)
+        and step.uses_the_right_layers(@steps, stack)
+        and step.request.depth <= @root_depth + @limits.max_growth
+    })
+    and every key, at in @positions {
+      at < @steps.size
+        and @steps[at].layer < key.1
+        and stack.passes_over(key.0, @steps[at].layer + 1, key.1)
+    }
 }
 
 // Whether `last` is the last open step before `end`, or is none and there isn't one.
@@ -41,14 +49,14 @@ spec fn Search.work_left(self) -> Int {
 }
 
 // The first step is the root, and each of the others is needed by its parent.
-spec fn Search.descends_from(self, root: Request, registry: Registry<Provider>) -> Bool {
+spec fn Search.descends_from(self, root: Request, stack: StackView<Provider>) -> Bool {
   @root_depth == root.depth and every at, visit in @visits {
-    if visit.parent is some(parent) {
-      registry.needs(@steps[parent].request, @steps[at].request)
-    } else {
-      identical(@steps[at].request, root)
-    }
+    stack.leads_to(root, @provided(visit.parent), @steps[at].provided())
   }
+}
+
+spec fn Search.provided(self, position: Size?) -> Provided? {
+  if position is some(at) and at < @steps.size { @steps[at].provided() } else { none }
 }
 
 // Whether the request may come next, as a premise of `parent` or as the root.
@@ -56,13 +64,17 @@ spec fn Search.calls_for(
   self,
   parent: Size?,
   request: Request,
-  root: Request,
-  registry: Registry<Provider>,
+  beneath: Size?,
+  stack: StackView<Provider>,
 ) -> Bool {
-  if parent is some(at) {
-    at < @steps.size and registry.needs(@steps[at].request, request)
-  } else {
-    identical(request, root)
+  (if parent is some(at) { at < @steps.size })
+    and stack.calls_for(@root, @provided(parent), request, beneath)
+}
+
+// Whether the request has no step yet in the layer that was chosen for it.
+spec fn Search.is_new(self, request: Request, choice: Choice<Provider>?) -> Bool {
+  if choice is some(chosen) {
+    not @positions.has((request.fingerprint(), chosen.layer + 1))
   }
 }
 
@@ -91,16 +103,33 @@ spec fn Search.requests_at(self, path: [Size]) -> [Request] {
   path.map(position => @steps[position].request)
 }
 
+spec fn Search.layers_at(self, path: [Size]) -> [Size] {
+  require every position in path { position < @steps.size }
+
+  path.map(position => @steps[position].layer)
+}
+
+// Whether the failure is a circular one whose chain has the steps on this path.
+spec fn Search.reports_cycle(self, failure: Unresolved, path: [Size]) -> Bool {
+  failure.reason is :circular
+    and failure.beneath is none
+    and failure.chain.size == path.size
+    and failure.layers.size == path.size
+    and every at, position in path {
+      position < @steps.size and identical(failure.provided(at), @steps[position].provided())
+    }
+}
+
 proof fn premise_is_needed<Provider: Owned>(
-  registry: Registry<Provider>,
+  stack: StackView<Provider>,
   step: Step<Provider>,
-  at: Int,
+  at: Size,
   next: Request,
 ) {
-  require registry.prefers(step.rule, step.request),
+  require stack.prefers(step.layer, step.rule, step.request),
     fits(step.rule.head, step.bindings, step.request)
-  require 0 <= at < step.rule.premises.size, asks_for(step.rule.premises[at], step.bindings, next)
-  claim registry.needs(step.request, next)
+  require at < step.rule.premises.size, asks_for(step.rule.premises[at], step.bindings, next)
+  claim stack.needs(step.provided(), next, step.rule.beneath(at, step.layer))
 }
 
 // The path to the current step goes up, through just the open steps.
@@ -133,62 +162,61 @@ proof fn path_is_open<Provider: Owned>(
   }
 }
 
-// A request that's open, with no permit since, ends a circular chain.
+// A step that's open, with no permit since, ends a circular chain.
 proof fn cycle_is_forbidden<Provider: Owned>(
   search: Search<Provider>,
-  registry: Registry<Provider>,
+  stack: StackView<Provider>,
   current: Size,
   known: Size,
-  request: Request,
+  path: [Size],
 ) {
-  require search.is_sound(current), search.is_faithful(registry), search.knows_its_permits()
-  require known < search.steps.size,
-    search.steps[known].request == request,
-    search.visits[known].is_open
+  require search.is_sound(current), search.is_faithful(stack), search.knows_its_permits()
+  require search.descends_from(search.root, stack)
+  require known < search.steps.size, search.visits[known].is_open
+  require stack.leads_to(search.root, search.provided(current), search.steps[known].provided())
   require not (search.visits[current].last_permit is some(permit) and permit >= known)
-  claim every path: List<Size> {
-    if search.is_path_to(current, path) {
-      Reason.circular.is_true_of(search.requests_at(path) + [request], registry, search.limits)
+  require search.is_path_to(current, path)
+  claim every failure: Unresolved {
+    if search.reports_cycle(failure, path + [known]) {
+      failure.is_true_of(stack, search.root, search.limits)
     }
   } by {
     path_is_open(search, current, path, search.visits.size)
-    chain = search.requests_at(path) + [request]
     if path.find(known) is some(start) {
-      prove chain[start] == request
-      prove every at in start..path.size { registry.forbids_cycles_at(chain[at]) }
+      prove failure.provided(start) == failure.provided(path.size)
+      prove every at in start..path.size { stack.forbids_cycles_at(failure.provided(at)) }
     }
   }
 }
 
-// The steps so far are different requests that the root needs.
+// The steps so far are different ones that the root needs, and the next request comes to none.
 proof fn steps_are_counted<Provider: Owned>(
   search: Search<Provider>,
-  registry: Registry<Provider>,
-  root: Request,
+  stack: StackView<Provider>,
   next: Request,
+  beneath: Size?,
+  choice: Choice<Provider>?,
 ) {
-  require search.is_faithful(registry), search.descends_from(root, registry)
-  require not search.positions.has(next.fingerprint())
-  claim any others: Requests {
+  require search.is_faithful(stack), search.descends_from(search.root, stack)
+  require stack.is_best(choice, next, beneath), search.is_new(next, choice)
+  claim any others: Reached {
     others.all.size == search.steps.size
-      and others.come_from(root, registry)
-      and not others.has(next)
+      and others.come_from(search.root, stack)
+      and not others.has_step_for(next, beneath, stack)
   }
 
-  others = Requests { all: search.steps.map(step => step.request) }
-  prove others.come_from(root, registry) and not others.has(next)
+  others = Reached { all: search.steps.map(step => step.provided()) }
+  prove others.come_from(search.root, stack) and not others.has_step_for(next, beneath, stack)
 }
 
 // The path to a forbidden cycle, and then once around it, is a circular chain.
 proof fn lap_is_real<Provider: Owned>(
   search: Search<Provider>,
-  registry: Registry<Provider>,
+  stack: StackView<Provider>,
   lead: [Size],
   around: [Size],
 ) {
-  require search.is_sound(none),
-    search.is_faithful(registry),
-    search.descends_from(search.root, registry)
+  require search.is_sound(none), search.is_faithful(stack), search.descends_from(search.root, stack)
   require around.size > 1,
     around[0] == around[around.size - 1],
     every position in around { position < search.steps.size }
@@ -198,20 +226,26 @@ proof fn lap_is_real<Provider: Owned>(
   }
 
   require search.is_path_to(search.visits[around[0]].parent, lead)
-
-  spec chain = search.requests_at(lead + around)
-  claim is_chain_from(registry, search.root, chain)
-  claim Reason.circular.is_true_of(chain, registry, search.limits)
+  claim every failure: Unresolved {
+    if search.reports_cycle(failure, lead + around) {
+      failure.is_true_of(stack, search.root, search.limits)
+    }
+  } by {
+    end = failure.chain.size - 1
+    prove failure.provided(lead.size) == failure.provided(end)
+    prove every at in lead.size..end { stack.forbids_cycles_at(failure.provided(at)) }
+  }
 
   prove every at in 1..around.size {
-    registry.needs(search.steps[around[at - 1]].request, search.steps[around[at]].request)
+    stack.leads_to(
+      search.root,
+      search.provided(around[at - 1]),
+      search.steps[around[at]].provided(),
+    )
   } by {
     step = search.steps[around[at - 1]]
     if step.premises.find(around[at]) is some(premise) {
-      premise_is_needed(registry, step, premise, search.steps[around[at]].request)
+      premise_is_needed(stack, step, premise, search.steps[around[at]].request)
     }
   }
-
-  prove chain[lead.size] == chain[chain.size - 1]
-  prove every at in lead.size..chain.size - 1 { registry.forbids_cycles_at(chain[at]) }
 }
