@@ -96,3 +96,9 @@ pub fn Request.summary(self) -> Text {
   text = writing.written(self, enough: summary_size)
   if text.size <= summary_size { text } else { "{text.first_bytes(summary_size)}…" }
 }
+
+// The summary as outlines and messages show it, followed by the layer that provides the request if
+// that's above 0.
+internal fn Request.summary_in(self, layer: Size?) -> Text {
+  if layer is some(number) and number > 0 { "{@summary()}@{number}" } else { @summary() }
+}

@@ -192,7 +192,7 @@ pub fn Tree.outline<Provider: Owned + Shown>(self) -> Text {
   var path = List<Size>(), first_levels = Map<Size, Size>()
   while pending.pop() is some((position, level)) {
     step = @steps[position]
-    start = "{indent(level)}{step.request.summary()}"
+    start = "{indent(level)}{step.request.summary_in(step.layer)}"
     path.truncate(level)
     if first_levels.get(position) is some(first_level) {
       is_ancestor = path.get(first_level) == position

@@ -136,10 +136,13 @@ pub spec fn Reached.come_from<Provider: Owned>(
 Unresolved is Shown {
   fn text(self) -> Text {
     // However long the chain and its requests are, the message is short enough for a log.
-    claim result.size <= 12_500
+    claim result.size <= 14_000
 
-    last = @chain[@chain.size - 1].summary()
+    last = @summary_at(@chain.size - 1)
     match @reason {
+      :missing if @beneath is some(layer) => {
+        "no provider for {last} beneath layer {layer}: {@abridged()}"
+      }
       :missing => "no provider for {last}: {@abridged()}"
       :circular => "{last} needs itself: {@abridged()}"
       :growing(limit) => "requests keep growing (max_growth is {limit}): {@abridged()}"
@@ -147,6 +150,8 @@ Unresolved is Shown {
     }
   }
 }
+
+fn Unresolved.summary_at(self, at: Int) -> Text { @chain[at].summary_in(@layers.get(at)) }
 
 // The places on a chain from `start` up to, but not including, `end`.
 data Span { start: Int, end: Int }
@@ -160,11 +165,11 @@ fn Span.has(self, at: Int) -> Bool { @start <= at < @end }
 fn Unresolved.abridged(self) -> Text {
   var text = ""
   for done, span in @spans() {
-    // An arrow and a summary take at most 207 bytes.
-    invariant text.size <= 207 * done
+    // An arrow, a summary and its layer take at most 228 bytes.
+    invariant text.size <= 228 * done
 
     if done > 0 { text.add(" -> ") }
-    text.add(if span.size() == 1 { @chain[span.start].summary() } else { "({span.size()} more)" })
+    text.add(if span.size() == 1 { @summary_at(span.start) } else { "({span.size()} more)" })
   }
 
   text
@@ -212,7 +217,7 @@ fn Unresolved.cause(self) -> Span {
   match @reason {
     :missing => nowhere
     :circular => {
-      first = @chain.find(@chain[@chain.size - 1]) else panic("the last request is on the chain")
+      first = @cycle_start()
       Span { start: first, end: first + 1 }
     }
     :growing(_) | :too_many(_) => {
@@ -220,6 +225,16 @@ fn Unresolved.cause(self) -> Span {
       Span { start: turn - turn_margin, end: turn + turn_margin + 1 }
     }
   }
+}
+
+// Where the chain's last step first appears. Its request may come sooner, in another layer.
+fn Unresolved.cycle_start(self) -> Size {
+  end = @chain.size - 1
+  for at, request in @chain {
+    if request == @chain[end] and @layers.get(at) == @layers.get(end) { return at }
+  }
+
+  panic("the last step is on the chain")
 }
 
 // The places that are shown from the chain's end. They may reach past its start.

@@ -1,5 +1,5 @@
-import providers { Limits, Pattern, Registry, Request }
-import ./helpers { failure, outcome, registry_of }
+import providers { Limits, Pattern, Registry, Request, Stack }
+import ./helpers { failure, outcome, registry_of, stack_failure }
 
 // A registry in which S0 needs S1, which needs S2, and so on up to the `last`.
 fn line_to(last: Int, other_rules: [Str] = []) -> Registry<Text> {
@@ -75,6 +75,14 @@ test "the message for a cycle also shows where the repeated request first appear
   expect outcome(line_to(99, ["back: S99 <- S40"]), "S0")
     == "S40 needs itself: {arrows(0, 4)} -> (35 more) -> S40 -> (10 more) -> "
       + "{arrows(51, 99)} -> S40"
+}
+
+test "it shows the repeated step, and not an earlier one for the same request" {
+  // S99@1 goes back to S40 in layer 0, which S40@1 comes just before.
+  top = registry_of(["wrap: S40 <- ^S40", "back: S99 <- ^S40"])
+  expect "{stack_failure(Stack.new(line_to(99)).with_layer(top), "S0")}"
+    == "S40 needs itself: {arrows(0, 4)} -> (36 more) -> S40 -> (10 more) -> "
+      + "{arrows(51, 98)} -> S99@1 -> S40"
 }
 
 test "a name with an invisible character doesn't look like the one without it" {
