@@ -1,7 +1,7 @@
-// Compares the package with a slow, plain reading of the spec, on random registries. The model has
-// its own trees, tries every rule, shares no work and follows every path.
+// Compares the package with a slow, plain reading of the spec, on random registries and stacks. The
+// model has its own trees, tries every rule, shares no work and follows every path.
 
-import providers { Limits, Overlap, Registry, Request, Rule, Tree, Unresolved }
+import providers { Limits, Overlap, Registry, Request, Rule, Stack, Tree, Unresolved }
 import random { Rng }
 
 // A name that starts with "?" is a variable.
@@ -14,7 +14,18 @@ Term is Shown {
   }
 }
 
-data PlainRule { head: Term, premises: List<Term>, permits_cycles: Bool }
+// The model keeps the rules of all layers in one list.
+data PlainRule {
+  head: Term,
+  premises: List<Term>,
+  permits_cycles: Bool,
+  // The positions of the premises that start with "^".
+  carets: List<Int> = [],
+  layer: Size = 0,
+}
+
+// A request, and the layer that provides it. If none does, `beneath` is where a "^" sent it.
+data PlainStep { term: Term, layer: Size?, beneath: Size? = none }
 
 fn Term.is_variable(self) -> Bool { @name.starts_with("?") }
 
@@ -71,64 +82,102 @@ fn overlaps(first: Term, second: Term) -> Bool {
 }
 
 // The position of the first rule that rules out a new head.
-fn first_conflict(rules: [PlainRule], head: Term) -> Int? {
+fn first_conflict(rules: [PlainRule], head: Term, layer: Size) -> Int? {
   rules.find_where(rule => {
-    overlaps(rule.head, head) and matches(rule.head, head) == matches(head, rule.head)
+    rule.layer == layer
+      and overlaps(rule.head, head)
+      and matches(rule.head, head) == matches(head, rule.head)
   })
 }
 
-// The position of the matching rule whose head is a special case of all the others that match.
-fn best(rules: [PlainRule], term: Term) -> Int? {
-  heads = rules.map(rule => rule.head).filter(head => matches(head, term))
+// The position of the layer's matching rule whose head is a special case of its others that match.
+fn best(rules: [PlainRule], step: PlainStep) -> Int? {
+  layer = try step.layer
+  heads = rules
+    .filter(rule => rule.layer == layer and matches(rule.head, step.term))
+    .map(rule => rule.head)
   winners = heads.filter(head => heads.all(other => matches(other, head)))
-  if winners.size != min(heads.size, 1) { panic("{term} is ambiguous among {heads}") }
-  winner = try winners.first()
-  rules.find_where(rule => rule.head == winner)
+  [winner] = winners else panic("{step.term} is ambiguous among {heads}")
+  rules.find_where(rule => rule.layer == layer and rule.head == winner)
 }
 
-fn needs(rules: [PlainRule], term: Term) -> List<Term> {
-  rule = rules[best(rules, term) else return []]
-  rule.premises.map(premise => filled(premise, places(rule.head, term) else []))
+fn look_up(rules: [PlainRule], term: Term, beneath: Size? = none) -> PlainStep {
+  layers = rules.filter(rule => matches(rule.head, term)).map(rule => rule.layer)
+  layer = layers.filter(each => not (beneath is some(own) and each >= own)).max()
+  PlainStep { term, layer, beneath: if layer is none { beneath } else { none } }
 }
 
-fn permits(rules: [PlainRule], term: Term) -> Bool {
-  best(rules, term) is some(at) and rules[at].permits_cycles
+fn needs(rules: [PlainRule], step: PlainStep) -> List<PlainStep> {
+  rule = rules[best(rules, step) else return []]
+  List.filled_by(rule.premises.size, at => {
+    term = filled(rule.premises[at], places(rule.head, step.term) else [])
+    if rule.carets.has(at) { look_up(rules, term, rule.layer) } else { look_up(rules, term) }
+  })
+}
+
+fn permits(rules: [PlainRule], step: PlainStep) -> Bool {
+  best(rules, step) is some(at) and rules[at].permits_cycles
 }
 
 const max_growth = 2
 
 // What's wrong with the last request of a chain, if anything.
-fn trouble(rules: [PlainRule], chain: [Term]) -> Text? {
+fn trouble(rules: [PlainRule], chain: [PlainStep]) -> Text? {
   last = chain[chain.size - 1]
   if chain[..chain.size - 1].find(last) is some(start) {
-    return if chain[start..].any(term => permits(rules, term)) { none } else { "circular" }
+    return if chain[start..].any(step => permits(rules, step)) { none } else { "circular" }
   }
 
-  if last.depth() > chain[0].depth() + max_growth { return "growing({max_growth})" }
+  if last.term.depth() > chain[0].term.depth() + max_growth { return "growing({max_growth})" }
   if best(rules, last) is none { "missing" } else { none }
 }
 
-data Stop { reason: Text, chain: List<Term> }
+// `layers` are those that a failure should give for the chain.
+data Stop { reason: Text, chain: List<Term>, layers: List<Size>, beneath: Size?, turn: Size? }
+
+fn stop_at(rules: [PlainRule], reason: Text, chain: [PlainStep]) -> Stop {
+  provided = if reason == "circular" { chain } else { chain[..chain.size - 1] }
+  var turn: Size? = none
+  if reason != "circular" and reason != "missing" {
+    used = provided.map(step => best(rules, step))
+    for at, rule in used {
+      if not used[..at].has(rule) { turn = at }
+    }
+  }
+
+  Stop {
+    reason,
+    chain: chain.map(step => step.term),
+    layers: provided.filter_map(step => step.layer),
+    beneath: if reason == "missing" { chain[chain.size - 1].beneath } else { none },
+    turn,
+  }
+}
 
 type Walk {
   max_requests: Size,
-  // The different requests that have come up.
-  seen: List<Term> = [],
-  // Whether a forbidden cycle was found on a second visit to a request. That's reported last.
+  // The different steps that have come up.
+  seen: List<PlainStep> = [],
+  // Whether a forbidden cycle was found on a second visit to a step. That's reported last.
   has_hidden_cycle: Bool = false,
 }
 
 // The first chain that starts with this one and ends in trouble, other than a hidden cycle.
-fn Walk.first_stop(edit self, rules: [PlainRule], chain: List<Term>, is_revisit: Bool) -> Stop? {
+fn Walk.first_stop(
+  edit self,
+  rules: [PlainRule],
+  chain: List<PlainStep>,
+  is_revisit: Bool,
+) -> Stop? {
   last = chain[chain.size - 1]
   is_new = not @seen.has(last)
   reason = trouble(rules, chain)
   if is_new and @seen.size == @max_requests and reason != "growing({max_growth})" {
-    return Stop { reason: "too_many({@max_requests})", chain }
+    return stop_at(rules, "too_many({@max_requests})", chain)
   }
 
   if reason is some(found) {
-    if not is_revisit { return Stop { reason: found, chain } }
+    if not is_revisit { return stop_at(rules, found, chain) }
     @has_hidden_cycle = true
   }
 
@@ -142,8 +191,8 @@ fn Walk.first_stop(edit self, rules: [PlainRule], chain: List<Term>, is_revisit:
 }
 
 // Whether `target` is `start`, or is needed by it at any distance.
-fn leads_to(rules: [PlainRule], start: Term, target: Term) -> Bool {
-  var reached: List<Term> = [start], at = 0
+fn leads_to(rules: [PlainRule], start: PlainStep, target: PlainStep) -> Bool {
+  var reached: List<PlainStep> = [start], at = 0
   while at < reached.size {
     for premise in needs(rules, reached[at]) { reached.push_unique(premise) }
     at += 1
@@ -156,52 +205,76 @@ fn term_for(request: Request) -> Term {
   Term { name: request.name, arguments: request.arguments.map(term_for) }
 }
 
-fn check_tree(rules: [PlainRule], root: Term, tree: Tree<Int>) {
-  terms = tree.steps.map(step => term_for(step.request))
-  expect terms[tree.root] == root
+fn check_tree(rules: [PlainRule], root: PlainStep, tree: Tree<Int>) {
+  plain = tree.steps.map(step => PlainStep { term: term_for(step.request), layer: step.layer })
+  expect plain[tree.root] == root
   for at, step in tree.steps {
-    expect terms.find(terms[at]) == at
-    expect leads_to(rules, root, terms[at])
-    expect best(rules, terms[at]) == step.rule.provider
-    expect step.premises.map(premise => terms[premise]) == needs(rules, terms[at])
+    expect plain.find(plain[at]) == at
+    expect leads_to(rules, root, plain[at])
+    expect best(rules, plain[at]) == step.rule.provider
+    expect step.premises.map(premise => plain[premise]) == needs(rules, plain[at])
     for late in step.premises.filter(premise => premise >= at) {
-      expect permits(rules, terms[at]) and leads_to(rules, terms[late], terms[at])
+      expect permits(rules, plain[at]) and leads_to(rules, plain[late], plain[at])
     }
 
     values = step.bindings.map((name, request) => ("?{name}", term_for(request)))
-    expect filled(rules[step.rule.provider].head, values) == terms[at]
+    expect filled(rules[step.rule.provider].head, values) == plain[at].term
   }
 }
 
-fn check_chain(rules: [PlainRule], root: Term, chain: [Term]) {
-  expect chain[0] == root
-  for at in 1..chain.size {
-    expect needs(rules, chain[at - 1]).has(chain[at]) and chain.find(chain[at - 1]) == at - 1
+fn check_chain(rules: [PlainRule], root: PlainStep, chain: [PlainStep]) {
+  for at, step in chain {
+    expect if at == 0 {
+      step == root
+    } else {
+      needs(rules, chain[at - 1]).has(step) and chain.find(chain[at - 1]) == at - 1
+    }
   }
+}
+
+// What the model is compared with.
+type Subject = alone(Registry<Int>) | stacked(Stack<Int>)
+
+fn Subject.resolve(self, term: Term, max_requests: Size) -> Tree<Int> {
+  request = Request.parse("{term}")
+  limits = Limits { max_growth, max_requests }
+  match self {
+    :alone(registry) => registry.resolve(request, limits)
+    :stacked(stack) => stack.resolve(request, limits)
+  }
+}
+
+fn stop_for(failure: Unresolved) -> Stop {
+  Unresolved { reason, chain, layers, beneath, turn } = failure
+  Stop { reason: "{reason}", chain: chain.map(term_for), layers, beneath, turn }
 }
 
 // Resolves a request both ways, and returns how it ended.
 fn compare(
   rules: [PlainRule],
-  registry: Registry<Int>,
-  root: Term,
+  subject: Subject,
+  term: Term,
   max_requests: Size = 1_000_000,
 ) -> Text {
+  root = look_up(rules, term)
   var walk = Walk { max_requests }
   expected = walk.first_stop(rules, [root], is_revisit: false)
-  limits = Limits { max_growth, max_requests }
-  tree = registry.resolve(Request.parse("{root}"), limits) catch Unresolved(failure) {
-    stop = Stop { reason: "{failure.reason}", chain: failure.chain.map(term_for) }
-    check_chain(rules, root, stop.chain)
+  tree = subject.resolve(term, max_requests) catch Unresolved(failure) {
+    stop = stop_for(failure)
+    steps = List.filled_by(stop.layers.size, at => {
+      PlainStep { term: stop.chain[at], layer: stop.layers[at] }
+    })
+
+    check_chain(rules, root, steps)
     if expected is none {
       // Any of the hidden cycles may be the one that's shown.
-      expect walk.has_hidden_cycle and stop.reason == "circular"
-      expect trouble(rules, stop.chain) == "circular"
+      expect walk.has_hidden_cycle and stop == stop_at(rules, "circular", steps)
+      expect trouble(rules, steps) == "circular"
       return "hidden"
     }
 
     expect stop == expected
-    return stop.reason.cut('(').0
+    return if stop.beneath is none { stop.reason.cut('(').0 } else { "beneath" }
   }
 
   expect expected is none and not walk.has_hidden_cycle
@@ -210,13 +283,16 @@ fn compare(
 }
 
 fn real_rule(provider: Int, rule: PlainRule) -> Rule<Int> {
-  premises = rule.premises.map(premise => "{premise}")
+  premises = List.filled_by(rule.premises.size, at => {
+    if rule.carets.has(at) { "^{rule.premises[at]}" } else { "{rule.premises[at]}" }
+  })
+
   Rule.parse(provider, "{rule.head}", premises.map(text => text[..]), rule.permits_cycles)
 }
 
 // Offers a rule to both, and returns whether it was accepted.
 fn add_to_both(edit rules: List<PlainRule>, edit registry: Registry<Int>, rule: PlainRule) -> Bool {
-  conflict = first_conflict(rules, rule.head)
+  conflict = first_conflict(rules, rule.head, rule.layer)
   registry.add(real_rule(rules.size, rule)) catch Overlap(overlap) {
     existing = rules[conflict else panic("{rule.head} is fine, but: {overlap}")].head
     expect "{overlap.existing}" == "{existing}" and "{overlap.added}" == "{rule.head}"
@@ -227,7 +303,8 @@ fn add_to_both(edit rules: List<PlainRule>, edit registry: Registry<Int>, rule: 
 
   expect conflict is none
   rules.push(rule)
-  expect registry.rules.map(real => "{real.head}") == rules.map(plain => "{plain.head}")
+  own = rules.filter(plain => plain.layer == rule.layer)
+  expect registry.rules.map(real => "{real.head}") == own.map(plain => "{plain.head}")
   true
 }
 
@@ -261,8 +338,8 @@ fn compare_at_random(edit rng: Rng, constants: [Term], edit endings: Map<Text, I
 
   for _ in 0..5 {
     root = random_term(edit rng, 3, constants)
-    endings.increment(compare(rules, registry, root))
-    endings.increment(compare(rules, registry, root, max_requests: rng.below(6)))
+    endings.increment(compare(rules, :alone(registry), root))
+    endings.increment(compare(rules, :alone(registry), root, max_requests: rng.below(6)))
   }
 }
 
@@ -314,9 +391,112 @@ test "every graph of three requests, with every choice of permits, agrees with t
     }
 
     for max_requests in 1..=3 {
-      endings.increment(compare(rules, registry, Term { name: "A" }, max_requests))
+      endings.increment(compare(rules, :alone(registry), Term { name: "A" }, max_requests))
     }
   }
 
   expect endings.has("hidden")
+}
+
+// Draws a rule with `random_rule`, or else one over the constants alone, since those share steps
+// and make cycles far more often. Above layer 0, half of its premises have a "^".
+fn random_layered_rule(edit rng: Rng, constants: [Term], is_flat: Bool, layer: Size) -> PlainRule {
+  var rule = random_rule(edit rng, constants)
+  rule.layer = layer
+  if is_flat {
+    rule.head = random_term(edit rng, 1, constants)
+    rule.premises = List.filled_by(rng.below(4), _ => random_term(edit rng, 1, constants))
+    rule.permits_cycles = rng.below(2) == 0
+  }
+
+  for at in 0..rule.premises.size {
+    if rng.below(if layer == 0 { 20 } else { 2 }) == 0 { rule.carets.push(at) }
+  }
+
+  rule
+}
+
+fn random_layer(
+  edit rng: Rng,
+  edit rules: List<PlainRule>,
+  is_flat: Bool,
+  layer: Size,
+) -> Registry<Int> {
+  var registry = Registry<Int>.new()
+  for _ in 0..if layer == 0 { 12 } else { rng.below(5) } {
+    rule = random_layered_rule(edit rng, atoms(["A", "B", "C"]), is_flat, layer)
+    _ = add_to_both(edit rules, edit registry, rule)
+  }
+
+  registry
+}
+
+fn random_stack(edit rng: Rng, edit rules: List<PlainRule>, is_flat: Bool) -> Stack<Int> {
+  var stack = Stack.new(random_layer(edit rng, edit rules, is_flat, 0))
+  for layer in 1..=rng.below(4) {
+    stack = stack.with_layer(random_layer(edit rng, edit rules, is_flat, layer))
+  }
+
+  stack
+}
+
+fn random_root(edit rng: Rng, is_flat: Bool) -> Term {
+  random_term(edit rng, if is_flat { 1 } else { 3 }, atoms(["A", "B", "C"]))
+}
+
+test "random stacks agree with the model" {
+  var rng = random.new(1), endings = Map<Text, Int>()
+  for round in 0..4_000 {
+    is_flat = round % 2 == 0
+    var rules = List<PlainRule>()
+    stack = random_stack(edit rng, edit rules, is_flat)
+    for _ in 0..3 {
+      root = random_root(edit rng, is_flat)
+      step = look_up(rules, root)
+      choice = stack.choose(Request.parse("{root}"))
+      expect choice?.layer == step.layer and choice?.rule.provider == best(rules, step)
+      endings.increment(compare(rules, :stacked(stack), root))
+      endings.increment(compare(rules, :stacked(stack), root, max_requests: rng.below(6)))
+    }
+  }
+
+  for ending in [
+    "tree", "permitted", "missing", "beneath", "circular", "hidden", "growing", "too_many",
+  ] {
+    expect endings[ending] >= 20
+  }
+}
+
+// All that a caller can read of the tree or the failure.
+fn whole_answer(stack: Stack<Int>, root: Term, max_requests: Size) -> Text {
+  tree = Subject.stacked(stack).resolve(root, max_requests) catch Unresolved(failure) {
+    return "{stop_for(failure)} {failure}"
+  }
+
+  steps = tree.steps.map(step => {
+    "{step.request} {step.layer} {step.rule.provider} {step.bindings} {step.premises}"
+  })
+
+  "{tree.root} {steps} {tree.outline()}"
+}
+
+test "a new top layer changes nothing, unless it matches a request that came up without it" {
+  var rng = random.new(2), compared = 0
+  for round in 0..3_000 {
+    is_flat = round % 2 == 0
+    var rules = List<PlainRule>(), walk = Walk { max_requests: rng.below(12) }
+    stack = random_stack(edit rng, edit rules, is_flat)
+    root = random_root(edit rng, is_flat)
+    stop = walk.first_stop(rules, [look_up(rules, root)], is_revisit: false)
+    came_up = walk.seen.map(step => step.term) + (stop?.chain else [])
+
+    known = rules.size
+    top = random_layer(edit rng, edit rules, rng.below(2) == 0, stack.layers.size)
+    if rules[known..].any(rule => came_up.any(term => matches(rule.head, term))) { continue }
+    expect whole_answer(stack.with_layer(top), root, walk.max_requests)
+      == whole_answer(stack, root, walk.max_requests)
+    if rules.size > known { compared += 1 }
+  }
+
+  expect compared >= 500
 }
