@@ -1,30 +1,32 @@
 // Compares the messages for drawn chains with a slow, plain reading of the rules in README.md.
 
-import providers { Limits, Registry, Request, Unresolved }
+import providers { Limits, Registry, Stack, Unresolved }
 import random { Rng }
-import ./helpers { failure, registry_of }
+import ./helpers { failure, registry_of, stack_failure }
 
 // The places that a message has to show. Some may be outside the chain.
-fn required_places(registry: Registry<Text>, found: Unresolved) -> List<Int> {
+fn required_places(stack: Stack<Text>, found: Unresolved) -> List<Int> {
   last = found.chain.size - 1
   var places: List<Int> = [0, 1, 2, 3, 4, last]
   if found.reason is :missing | :circular {
     for at in last - 49..=last { places.push(at) }
-  } else if turn_of(registry, found.chain) is some(turn) {
+  } else if turn_of(stack, found) is some(turn) {
     for at in turn - 4..=turn + 4 { places.push(at) }
   }
 
   if found.reason is :circular {
-    places.push(found.chain[..last].find(found.chain[last]) else panic("a cycle repeats a request"))
+    steps = List.filled_by(found.chain.size, at => (found.chain[at], found.layers[at]))
+    places.push(steps[..last].find(steps[last]) else panic("a cycle repeats a step"))
   }
 
   places
 }
 
-fn turn_of(registry: Registry<Text>, chain: [Request]) -> Int? {
-  rules = chain[..chain.size - 1].map(request => {
-    choice = registry.choose(request) else panic("only a chain's last request has no rule")
-    "{choice.rule.head} <- {choice.rule.premises}"
+fn turn_of(stack: Stack<Text>, found: Unresolved) -> Int? {
+  rules = List.filled_by(found.chain.size - 1, at => {
+    layer = found.layers[at]
+    choice = stack.layers[layer].choose(found.chain[at]) else panic("its layer has a rule for it")
+    "{layer}: {choice.rule.head} <- {choice.rule.premises}"
   })
 
   for at in reverse 0..rules.size {
@@ -34,16 +36,23 @@ fn turn_of(registry: Registry<Text>, chain: [Request]) -> Int? {
   none
 }
 
+fn shown_at(found: Unresolved, at: Int) -> Text {
+  match found.layers.get(at) {
+    none | some(0) => found.chain[at].summary()
+    some(layer) => "{found.chain[at].summary()}@{layer}"
+  }
+}
+
 // Reads the message along the chain. It has to account for every place, and show just the required
 // ones and those that would be left out alone.
-fn check_message(registry: Registry<Text>, found: Unresolved) {
-  required = required_places(registry, found)
+fn check_message(stack: Stack<Text>, found: Unresolved) {
+  required = required_places(stack, found)
   listed = "{found}".cut_text(": ").1 else panic("a message has opening words")
   var at = 0
   for item in listed.split_text(" -> ") {
     var gap = 0
     while not required.has(at + gap) and at + gap < found.chain.size { gap += 1 }
-    expect item == if gap >= 2 { "({gap} more)" } else { found.chain[at].summary() }
+    expect item == if gap >= 2 { "({gap} more)" } else { shown_at(found, at) }
     at += max(gap, 1)
   }
 
@@ -78,7 +87,10 @@ test "the message for either limit shows the turn, wherever it is" (seed: Int) {
   for size in 0..60 {
     request = spelled(random_word(edit rng, size))
     limits = Limits { max_growth: rng.below(10), max_requests: rng.below(80) }
-    check_message(registry, failure(registry, request, limits) else panic("it was resolved"))
+    check_message(
+      Stack.new(registry),
+      failure(registry, request, limits) else panic("it was resolved"),
+    )
   }
 }
 
@@ -88,7 +100,7 @@ test "the message for a missing provider shows both ends of a chain of any lengt
   for size in 0..130 {
     found = failure(registry, spelled(random_word(edit rng, size))) else panic("it was resolved")
     expect found.reason == :missing
-    check_message(registry, found)
+    check_message(Stack.new(registry), found)
   }
 }
 
@@ -105,6 +117,38 @@ test "the message for a cycle shows where it starts, wherever that is" (seed: In
 
     found = failure(registry, spelled(word)) else panic("it was resolved")
     expect found.reason == :circular
-    check_message(registry, found)
+    check_message(Stack.new(registry), found)
   }
+}
+
+// Puts up to three layers on the letters' rules, each of which wraps a few of the letters.
+fn wrapped(edit rng: Rng, registry: Registry<Text>) -> Stack<Text> {
+  var stack = Stack.new(registry)
+  for _ in 0..=rng.below(3) {
+    letters = "ABCDEFGH".char_list().filter(_ => rng.below(2) == 0)
+    wrappers = letters.map(letter => "same: {letter}(?rest) <- ^{letter}(?rest)")
+    stack = stack.with_layer(registry_of(wrappers.map(rule => rule[..])))
+  }
+
+  stack
+}
+
+test "each kind of message follows the same rules when its chain goes through layers" {
+  var rng = random.new(1)
+  for size in 0..80 {
+    word = random_word(edit rng, size)
+    check_failure(wrapped(edit rng, letter_rules([])), word, Limits {})
+
+    limits = Limits { max_growth: rng.below(10), max_requests: rng.below(200) }
+    check_failure(wrapped(edit rng, letter_rules(["same: ?other <- Grow(?other)"])), word, limits)
+
+    // The cycle comes back beneath the top layer, whose step for that request is earlier still.
+    back = "same: End <- ^{spelled(word[rng.below(max(size, 1))..])}"
+    top = registry_of(["same: ?any <- ^?any", back])
+    check_failure(wrapped(edit rng, letter_rules([])).with_layer(top), word, Limits {})
+  }
+}
+
+fn check_failure(stack: Stack<Text>, word: [Char], limits: Limits) {
+  check_message(stack, stack_failure(stack, spelled(word), limits))
 }
