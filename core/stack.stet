@@ -24,7 +24,7 @@ pub fn Stack.with_layer(self, take top: Registry<Provider>) -> Stack<Provider> {
     and identical(result.layers[..@layers.size], @layers)
     and identical(result.layers[@layers.size].value, top)
 
-  Stack { layers: @layers + [Frozen.of(top)] }
+  Stack { layers: (copy @layers) + [Frozen.of(top)] }
 }
 
 // Returns the most specific matching rule of the highest layer that has one.

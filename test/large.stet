@@ -1,6 +1,6 @@
 // Runs the built package on large inputs, and logs how long each takes.
 
-import providers { Overlap, Pattern, Registry, Request, Rule, Unresolved }
+import providers { Overlap, Pattern, Registry, Request, Rule, Stack, Unresolved }
 
 fn check(is_right: Bool, what: Str) {
   if not is_right { panic("wrong answer: {what}") }
@@ -128,6 +128,54 @@ fn deep_pattern(levels: Size) -> Bool {
   "{pattern}" == "L(".repeat(levels - 1) + "A" + ")".repeat(levels - 1)
 }
 
+// 100,000 services that each need the first, divided evenly among the layers.
+fn services_in(layers: Size) -> Stack<Int> {
+  var registries = List.filled(layers, Registry<Int>.new())
+  registries[0].add(Rule.parse(0, "Make(S0)"))
+  for n in 1..100_000 {
+    registries[n % layers].add(Rule.parse(n, "Make(S{n})", ["Make(S0)"]))
+  }
+
+  var stack = Stack.new(registries[0])
+  for registry in registries[1..] { stack = stack.with_layer(registry) }
+  stack
+}
+
+// Puts each of a thousand registries on the stack alone. Each wraps ten of the services.
+fn thousand_tops(stack: Stack<Int>) -> Bool {
+  start = Clock.monotonic()
+  for first in 1..100_000 by 100 {
+    var top = Registry<Int>.new()
+    for n in first..first + 10 { top.add(Rule.parse(-n, "Make(S{n})", ["^Make(S{n})"])) }
+    tree = stack.with_layer(top).resolve(Request.parse("Make(S{first})"))
+    if tree.steps.map(step => step.rule.provider) != [0, first, -first] { return false }
+  }
+
+  Clock.monotonic() - start < 1s
+}
+
+// If a lone registry were copied for each request, this would take far more than a second.
+fn thousand_requests(registry: Registry<Int>) -> Bool {
+  start = Clock.monotonic()
+  for n in 1..=1_000 {
+    if registry.resolve(Request.parse("Make(S{n})")).steps.size != 2 { return false }
+  }
+
+  Clock.monotonic() - start < 1s
+}
+
+// Each layer wraps every request, so the chain goes down through all of them again and again.
+fn wrapped_chain(layers: Size, requests: Size) -> Bool {
+  var bottom = Registry<Text>.new(), wrapper = Registry<Text>.new()
+  bottom.add(Rule<Text>.parse("next", "S(?n)", ["?n"]))
+  bottom.add(Rule<Text>.parse("zero", "Z"))
+  wrapper.add(Rule<Text>.parse("wrap", "?any", ["^?any"]))
+  var stack = Stack.new(bottom), request = Request("Z")
+  for _ in 1..layers { stack = stack.with_layer(wrapper) }
+  for _ in 1..requests { request = Request("S", [request]) }
+  stack.resolve(request).steps.size == layers * requests
+}
+
 fn main() {
   timed("100,000 rules", () => many_rules(100_000))
   timed("50,000 tenants and then 50,000 services", () => tenants_then_services(50_000))
@@ -139,4 +187,12 @@ fn main() {
   timed("the message for a cycle of a million requests", long_circular_chain)
   timed("the message for a runaway of a million requests", long_runaway_chain)
   timed("printing a pattern a million levels deep", () => deep_pattern(1_000_000))
+  timed("a million steps through a thousand layers", () => wrapped_chain(1_000, 1_000))
+
+  flat = services_in(1)
+  timed("a thousand requests of a lone registry", () => thousand_requests(flat.layers[0].value))
+  for layers in [1, 100, 1_000] {
+    stack = services_in(layers)
+    timed("a thousand tops on 100,000 rules, {layers} high", () => thousand_tops(stack))
+  }
 }
