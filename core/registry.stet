@@ -132,7 +132,9 @@ pub spec fn Registry.has_match(self, request: Request) -> Bool {
 pub fn Registry.choose(self, request: Request) -> Choice<Provider>? {
   claim (result is not none) == @has_match(request)
   claim if result is some(choice) {
-    fits(choice.rule.head, choice.bindings, request) and @prefers(choice.rule, request)
+    fits(choice.rule.head, choice.bindings, request)
+      and @prefers(choice.rule, request)
+      and choice.layer == 0
   }
 
   var best: Choice<Provider>? = none

@@ -97,6 +97,10 @@ pub fn Rule.parse(
 
 // The layer that this premise is looked up beneath, if any, when the rule is in `own_layer`.
 internal fn Rule.beneath(self, premise: Size, own_layer: Size) -> Size? {
+  // The claims about trees and failures call this too, so they can't show that it's right.
+  claim (result is not none) == @looks_beneath.has(premise)
+  claim if result is some(layer) { layer == own_layer }
+
   if @looks_beneath.has(premise) { own_layer } else { none }
 }
 

@@ -8,7 +8,7 @@ import ./registry { Choice }
 import ./request { Fingerprint, Request }
 import ./stack_view { Provided, StackView }
 import ./tree { Step, Tree, are_different, arrange, asks_for, needs_of }
-import ./unresolved { Reached, Reason, Unresolved }
+import ./unresolved { Reached, Reason, Unresolved, is_one_more_than }
 
 part lemmas/search
 
@@ -129,6 +129,15 @@ fn Search.look_up(
   request: Request,
   beneath: Size?,
 ) -> Lookup<Provider> {
+  proved require @is_faithful(stack)
+  claim @is_faithful(stack)
+  claim match result {
+    :known(known) => known < @steps.size
+      and @steps[known].request == request
+      and stack.finds(@steps[known].provided(), beneath)
+    :new(choice) => @is_new(choice, request, beneath, stack)
+  }
+
   key = (request.fingerprint(), stack.reach(beneath))
   if @positions.get(key) is some(known) { return :known(known) }
   choice = stack.choose(request, beneath) else return :new(none)
@@ -155,9 +164,14 @@ fn Search.open(
 ) -> Size {
   proved require @is_faithful(stack) and @descends_from(@root, stack)
   proved require @calls_for(parent, request, beneath, stack)
-  proved require stack.is_best(choice, request, beneath) and @is_new(request, choice)
+  proved require @is_new(choice, request, beneath, stack)
   claim if fails Unresolved(failure) { failure.is_true_of(stack, @root, @limits) }
+  claim if succeeds { @is_faithful(stack) and @descends_from(@root, stack) }
+  claim if succeeds {
+    result < @steps.size and stack.finds(@steps[result].provided(), beneath)
+  }
 
+  proof stop_is_real(self, stack, parent, request, beneath)
   proof steps_are_counted(self, stack, request, beneath, choice)
   if @exceeded_limit(request) is some(reason) { fail @stopped(reason, parent, request) }
   Choice { rule, bindings, layer } =
@@ -186,11 +200,8 @@ fn Search.stopped(
   request: Request,
   beneath: Size? = none,
 ) -> Unresolved {
-  claim result.reason == reason and result.beneath == beneath and any path: List<Size> {
-    @is_path_to(parent, path)
-      and identical(result.chain, @requests_at(path) + [request])
-      and result.layers == @layers_at(path)
-  }
+  claim result.reason == reason and result.beneath == beneath
+  claim @reports_stop(result, parent, request)
 
   path = @path_to(parent)
   Unresolved {

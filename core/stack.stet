@@ -40,6 +40,20 @@ pub fn Stack.choose(self, request: Request) -> Choice<Provider>? {
   StackView.of(self).choose(request, beneath: none)
 }
 
+// A new top layer that doesn't match a request leaves the best choice for it as it was, whether
+// it's looked up from the top or beneath one of the old layers.
+pub proof fn unmatched_layer_changes_no_choice<Provider: Owned>(
+  stack: Stack<Provider>,
+  top: Registry<Provider>,
+  request: Request,
+  beneath: Size?,
+  choice: Choice<Provider>?,
+) {
+  require not top.has_match(request), if beneath is some(layer) { layer < stack.layers.size }
+  claim StackView.of(stack.with_layer(top)).is_best(choice, request, beneath)
+    == StackView.of(stack).is_best(choice, request, beneath)
+}
+
 // Chooses a rule for the request, and then for each of its premises in turn. A `^` premise is
 // looked up beneath its own rule's layer, and any other from the top. If a premise can't be met, no
 // other rule or layer is tried.

@@ -32,7 +32,13 @@ fn StackView.at(self, layer: Int) -> read Registry<Provider> {
 }
 
 // How many layers a lookup may use, from the bottom: those beneath the given one, or else all.
-pub fn StackView.reach(self, beneath: Size?) -> Size { beneath else @size() }
+pub fn StackView.reach(self, beneath: Size?) -> Size {
+  claim every layer: Size {
+    (layer < result) == if beneath is some(own) { layer < own } else { layer <= @lower.size }
+  }
+
+  beneath else @size()
+}
 
 pub spec fn StackView.has_match(self, layer: Int, request: Request) -> Bool {
   0 <= layer < @size() and @at(layer).has_match(request)

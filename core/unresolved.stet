@@ -85,12 +85,26 @@ pub spec fn Unresolved.has_true_reason<Provider: Owned>(
         and any beneath: Size? { stack.calls_for(root, @before(end), last, beneath) }
     }
     :too_many(limit) => limit == limits.max_requests and any beneath: Size? {
-      stack.calls_for(root, @before(end), last, beneath) and any others: Reached {
-        others.all.size == limit
-          and others.come_from(root, stack)
-          and not others.has_step_for(last, beneath, stack)
-      }
+      stack.calls_for(root, @before(end), last, beneath)
+        and is_one_more_than(limit, last, beneath, root, stack)
     }
+  }
+}
+
+// Whether the root leads to this many different steps, and `next` comes to none of them.
+pub spec fn is_one_more_than<Provider: Owned>(
+  count: Size,
+  next: Request,
+  beneath: Size?,
+  root: Request,
+  stack: StackView<Provider>,
+) -> Bool {
+  opaque
+
+  any others: Reached {
+    others.all.size == count
+      and others.come_from(root, stack)
+      and not others.has_step_for(next, beneath, stack)
   }
 }
 

@@ -7,9 +7,6 @@ part of search
 spec fn Search.is_sound(self, current: Size?) -> Bool {
   (every step in @steps { step.follows_its_rule(@steps) })
     and (every at, visit in @visits { visit.is_open or @steps[at].is_complete() })
-    and (every key, at in @positions {
-      at < @steps.size and @steps[at].request.fingerprint() == key.0
-    })
     and is_last_open(@visits, current, @visits.size)
     and every at, visit in @visits {
       if visit.is_open { is_last_open(@visits, visit.parent, at) }
@@ -28,6 +25,7 @@ spec fn Search.is_faithful(self, stack: StackView<Provider>) -> Bool {
     })
     and every key, at in @positions {
       at < @steps.size
+        and @steps[at].request.fingerprint() == key.0
         and @steps[at].layer < key.1
         and stack.passes_over(key.0, @steps[at].layer + 1, key.1)
     }
@@ -71,11 +69,19 @@ spec fn Search.calls_for(
     and stack.calls_for(@root, @provided(parent), request, beneath)
 }
 
-// Whether the request has no step yet in the layer that was chosen for it.
-spec fn Search.is_new(self, request: Request, choice: Choice<Provider>?) -> Bool {
-  if choice is some(chosen) {
-    not @positions.has((request.fingerprint(), chosen.layer + 1))
-  }
+// Whether this is the best choice for a lookup that hasn't been made before, and has no step yet.
+spec fn Search.is_new(
+  self,
+  choice: Choice<Provider>?,
+  request: Request,
+  beneath: Size?,
+  stack: StackView<Provider>,
+) -> Bool {
+  stack.is_best(choice, request, beneath)
+    and not @positions.has((request.fingerprint(), stack.reach(beneath)))
+    and if choice is some(chosen) {
+      not @positions.has((request.fingerprint(), chosen.layer + 1))
+    }
 }
 
 // No open step comes after one that permits cycles without knowing of it, or of a later one.
@@ -109,6 +115,17 @@ spec fn Search.layers_at(self, path: [Size]) -> [Size] {
   path.map(position => @steps[position].layer)
 }
 
+// Whether the failure's chain has the steps on the path to `parent`, and then the request.
+spec fn Search.reports_stop(self, failure: Unresolved, parent: Size?, request: Request) -> Bool {
+  opaque
+
+  any path: List<Size> {
+    @is_path_to(parent, path)
+      and identical(failure.chain, @requests_at(path) + [request])
+      and failure.layers == @layers_at(path)
+  }
+}
+
 // Whether the failure is a circular one whose chain has the steps on this path.
 spec fn Search.reports_cycle(self, failure: Unresolved, path: [Size]) -> Bool {
   failure.reason is :circular
@@ -130,6 +147,43 @@ proof fn premise_is_needed<Provider: Owned>(
     fits(step.rule.head, step.bindings, step.request)
   require at < step.rule.premises.size, asks_for(step.rule.premises[at], step.bindings, next)
   claim stack.needs(step.provided(), next, step.rule.beneath(at, step.layer))
+}
+
+proof fn premise_leads_to<Provider: Owned>(
+  stack: StackView<Provider>,
+  root: Request,
+  step: Step<Provider>,
+  at: Size,
+  next: Step<Provider>,
+) {
+  require stack.prefers(step.layer, step.rule, step.request),
+    fits(step.rule.head, step.bindings, step.request)
+  require at < step.rule.premises.size,
+    asks_for(step.rule.premises[at], step.bindings, next.request)
+  require stack.finds(next.provided(), step.rule.beneath(at, step.layer))
+  claim stack.leads_to(root, step.provided(), next.provided())
+
+  premise_is_needed(stack, step, at, next.request)
+  prove stack.calls_for(root, step.provided(), next.request, step.rule.beneath(at, step.layer))
+}
+
+// The path to a step, and then a request that it calls for, is a real chain.
+proof fn stop_is_real<Provider: Owned>(
+  search: Search<Provider>,
+  stack: StackView<Provider>,
+  parent: Size?,
+  request: Request,
+  beneath: Size?,
+) {
+  require search.descends_from(search.root, stack),
+    search.calls_for(parent, request, beneath, stack)
+  claim every failure: Unresolved {
+    if search.reports_stop(failure, parent, request) and failure.reason is not :circular {
+      failure.is_chain_from(stack, search.root)
+        and identical(failure.chain[failure.chain.size - 1], request)
+        and identical(failure.before(failure.chain.size - 1), search.provided(parent))
+    }
+  }
 }
 
 // The path to the current step goes up, through just the open steps.
@@ -162,6 +216,18 @@ proof fn path_is_open<Provider: Owned>(
   }
 }
 
+// Whether the first premise that the step hasn't taken up comes to `next`.
+spec fn is_next_premise<Provider: Owned>(
+  step: Step<Provider>,
+  next: Step<Provider>,
+  stack: StackView<Provider>,
+) -> Bool {
+  at = step.premises.size
+  at < step.rule.premises.size
+    and asks_for(step.rule.premises[at], step.bindings, next.request)
+    and stack.finds(next.provided(), step.rule.beneath(at, step.layer))
+}
+
 // A step that's open, with no permit since, ends a circular chain.
 proof fn cycle_is_forbidden<Provider: Owned>(
   search: Search<Provider>,
@@ -173,7 +239,7 @@ proof fn cycle_is_forbidden<Provider: Owned>(
   require search.is_sound(current), search.is_faithful(stack), search.knows_its_permits()
   require search.descends_from(search.root, stack)
   require known < search.steps.size, search.visits[known].is_open
-  require stack.leads_to(search.root, search.provided(current), search.steps[known].provided())
+  require is_next_premise(search.steps[current], search.steps[known], stack)
   require not (search.visits[current].last_permit is some(permit) and permit >= known)
   require search.is_path_to(current, path)
   claim every failure: Unresolved {
@@ -181,6 +247,8 @@ proof fn cycle_is_forbidden<Provider: Owned>(
       failure.is_true_of(stack, search.root, search.limits)
     }
   } by {
+    step = search.steps[current]
+    premise_leads_to(stack, search.root, step, step.premises.size, search.steps[known])
     path_is_open(search, current, path, search.visits.size)
     if path.find(known) is some(start) {
       prove failure.provided(start) == failure.provided(path.size)
@@ -198,12 +266,8 @@ proof fn steps_are_counted<Provider: Owned>(
   choice: Choice<Provider>?,
 ) {
   require search.is_faithful(stack), search.descends_from(search.root, stack)
-  require stack.is_best(choice, next, beneath), search.is_new(next, choice)
-  claim any others: Reached {
-    others.all.size == search.steps.size
-      and others.come_from(search.root, stack)
-      and not others.has_step_for(next, beneath, stack)
-  }
+  require search.is_new(choice, next, beneath, stack)
+  claim is_one_more_than(search.steps.size, next, beneath, search.root, stack)
 
   others = Reached { all: search.steps.map(step => step.provided()) }
   prove others.come_from(search.root, stack) and not others.has_step_for(next, beneath, stack)
@@ -245,7 +309,7 @@ proof fn lap_is_real<Provider: Owned>(
   } by {
     step = search.steps[around[at - 1]]
     if step.premises.find(around[at]) is some(premise) {
-      premise_is_needed(stack, step, premise, search.steps[around[at]].request)
+      premise_leads_to(stack, search.root, step, premise, search.steps[around[at]])
     }
   }
 }
