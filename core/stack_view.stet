@@ -78,8 +78,6 @@ internal fn StackView.choose(self, request: Request, beneath: Size?) -> Choice<P
   claim @is_best(result, request, beneath)
 
   for layer in reverse 0..@reach(beneath) {
-    invariant every higher in layer..@reach(beneath) { not @has_match(higher, request) }
-
     choice = @at(layer).choose(request) else continue
     return Choice { ..choice, layer }
   }

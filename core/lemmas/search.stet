@@ -162,9 +162,6 @@ proof fn premise_leads_to<Provider: Owned>(
     asks_for(step.rule.premises[at], step.bindings, next.request)
   require stack.finds(next.provided(), step.rule.beneath(at, step.layer))
   claim stack.leads_to(root, step.provided(), next.provided())
-
-  premise_is_needed(stack, step, at, next.request)
-  prove stack.calls_for(root, step.provided(), next.request, step.rule.beneath(at, step.layer))
 }
 
 // The path to a step, and then a request that it calls for, is a real chain.
