@@ -1,7 +1,10 @@
 # Notes
 
 ## Open questions about the spec
-None.
+- Does the speed that's asked of a stack of 100,000 rules have to hold when they're in many
+  thousands of layers? It's taken to be about the number of rules. A lookup tries the layers in
+  turn, so the thousand small requests pass one second at about 5,000 layers (see README.md). Going
+  higher would take an index that stacks share across their layers.
 
 ## What must always hold
 1. A rule is only used for a request that its head matches, and a variable stands for the same thing

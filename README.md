@@ -44,7 +44,7 @@ as `?item`, and each variable in a premise has to be in the head.
 | `Request.parse(text)` | Reads a request. | `SyntaxError` |
 | `Request.new(name, arguments)` | Builds one in code. | |
 | `Rule.parse(provider, head, premises, permits_cycles)` | Reads a rule. The last two are optional. | `SyntaxError`, `InvalidRule` |
-| `Rule.new(provider, head, premises, permits_cycles)` | Builds one from `Pattern` values. | `InvalidRule` |
+| `Rule.new(provider, head, premises, permits_cycles, looks_beneath)` | Builds one from `Pattern` values. The last three are optional. | `InvalidRule` |
 | `registry.add(rule)` | Adds a rule, unless its head overlaps another and neither is strictly more specific. | `Overlap`, with a request that both match |
 | `registry.choose(request)` | Returns the most specific rule that matches, if any. | |
 | `registry.resolve(request, limits)` | Does that for the request, and for each premise in turn. `limits` is optional. | `Unresolved` |
@@ -53,25 +53,80 @@ as `?item`, and each variable in a premise has to be in the head.
 `Pair(Int, ?b)` and `Pair(?a, Int)` can't be in the same registry. Once a rule is chosen, a less
 specific one is never tried in its place.
 
-## The tree
-`tree.steps` has one step for each different request, and `tree.root` is the position of yours. A
-step has its `request`, its `rule` (and so `rule.provider`), the `bindings` of the rule's variables,
-and the positions of its `premises`. Steps come after their premises, so one loop can build them all.
+## Layers
+To replace or wrap a provider, put another registry on top of the one that has it.
 
-A cycle is allowed if a rule on it has `permits_cycles: true`. Only such a rule's step can have a
-premise that isn't built yet, and only one that leads back to it. So use it for providers that can
-wait, such as a pointer or a lazy value.
+```stet
+import local/providers { Registry, Request, Rule, Stack }
+
+type Service = app | postgres | fake | logged
+
+fn main() {
+  var base = Registry<Service>.new()
+  base.add(Rule.parse(Service.app, "App", ["Db"]))
+  base.add(Rule.parse(Service.postgres, "Db"))
+  real = Stack.new(base)
+
+  // A test double takes the place of the real Db.
+  var doubles = Registry<Service>.new()
+  doubles.add(Rule.parse(Service.fake, "Db"))
+  Console.print(real.with_layer(doubles).resolve(Request("App")).outline())
+
+  // A wrapper asks for the Db beneath it.
+  var wrappers = Registry<Service>.new()
+  wrappers.add(Rule.parse(Service.logged, "Db", ["^Db"]))
+  Console.print(real.with_layer(wrappers).resolve(Request("App")).outline())
+}
+```
+```
+App by app
+  Db@1 by fake
+App by app
+  Db@1 by logged
+    Db by postgres
+```
+
+| Call | What it does | Fails with |
+|-|-|-|
+| `Stack.new(registry)` | Makes a stack with the registry as layer 0. | |
+| `stack.with_layer(registry)` | Returns a new stack with the registry on top. | |
+| `stack.choose(request)` | Returns the most specific matching rule of the highest layer that has one, and that `layer`. | |
+| `stack.resolve(request, limits)` | Does that for the request, and for each premise in turn. | `Unresolved` |
+
+A stack never changes, even if you add to one of its registries later. `stack.layers` has them as
+they were, from the bottom up. Heads in different layers never conflict, and the higher one wins
+even if the lower is more specific. If its premises fail, nothing else is tried.
+
+An ordinary premise is looked up from the top, whichever layer its rule is in. One that starts with
+`^` is only looked up beneath its own rule's layer. A lone registry is layer 0, with nothing
+beneath. Anywhere else outside a quoted name, `^` is a syntax error.
+
+`rule.looks_beneath` has the positions of a rule's `^` premises. To build such a rule in code, list
+them, as in `Rule.new(provider, db, [db], looks_beneath: [0])`. A position that has no premise
+panics.
+
+## The tree
+A *step* is a request together with the layer that provides it. `tree.steps` has each one once, and
+`tree.root` is the position of yours. A step has its `request` and `layer`, its `rule` (and so
+`rule.provider`), the `bindings` of the rule's variables, and the positions of its `premises`. Steps
+come after their premises, so one loop can build them all.
+
+A cycle is a return to the same step, and is allowed if a rule on it has `permits_cycles: true`.
+Only such a rule's step can have a premise that isn't built yet, and only one that leads back to it.
+So use it for providers that can wait, such as a pointer or a lazy value.
 
 ## When there's no tree
 An `Unresolved` has a `chain` of requests, from yours to the one where the search stopped, a
-`reason`, and the `turn` that its message uses.
+`reason`, and the `turn` that its message uses. `layers.get(at)` is the layer that provides
+`chain[at]`, which is none for the last request unless it's circular. If a `^` premise is missing,
+`beneath` is the layer that it looked beneath.
 
 | Reason | The chain's last request |
 |-|-|
-| `:missing` | matches no head. |
-| `:circular` | needs itself, and no rule on the way permits that. |
+| `:missing` | matches no head in the layers that it may look in. |
+| `:circular` | needs itself in the same layer, and no rule on the way permits that. |
 | `:growing(limit)` | is more than `max_growth` levels deeper than yours. The default is 1,000. |
-| `:too_many(limit)` | is one more than `max_requests` different requests. The default is 1,000,000. |
+| `:too_many(limit)` | would be one more than `max_requests` steps. The default is 1,000,000. |
 
 To change a limit, pass `Limits { max_growth: 50 }`. Patterns, and requests that are read from text,
 can nest 1,000 levels. A request that's built in code can be any depth. A deeper pattern that's
@@ -83,20 +138,21 @@ A failure's message may leave requests out, but **`chain` has everything**.
 | Reason | Its message shows the chain's first five requests, and |
 |-|-|
 | `:missing` | the last fifty. |
-| `:circular` | the repeated request where it first appears, and the last fifty. |
+| `:circular` | the repeated step where it first appears, and the last fifty. |
 | `:growing`, `:too_many` | the turn with the four before and the four after it, and the last. |
 
 The *turn* is the latest request whose rule no earlier request on the chain used, and the failure's
-`turn` is its position in `chain`. Different rules with the same provider are still different, and
-the last request is never the turn, since no rule was chosen for it. The turn is often where growth
-starts, but not always.
+`turn` is its position in `chain`. Rules with the same provider, or with equal heads in different
+layers, are still different. The last request is never the turn, since it has no step. The turn is
+often where growth starts, but not always.
 
 Requests stay in the chain's order, and each place is shown once. A run of two or more that are left
 out becomes `(N more)`, and a run of one is shown instead.
 
 Requests share their parts, so one that has doubled 200 times is still cheap to resolve, though it
 could never be printed. `"{request}"` is the whole text, while `request.summary()`, messages and
-outlines show the first 200 bytes.
+outlines show the first 200 bytes. In messages and outlines, a request that's provided by a layer
+above 0 is then followed by `@` and the layer's number.
 
 In every printed name, including a variable's, and in the source that a `SyntaxError` quotes, these
 characters are written as `\u` and four lower-case hex digits: U+007F to U+009F, U+00AD, U+061C,
@@ -107,6 +163,11 @@ needs that.
 100,000 rules are added and resolved in about half a second, and a million are added in one to seven
 seconds. A million small requests take about a second and a half, and a gigabyte. The limits count
 requests and not bytes, so wide premises or long names can take several gigabytes to reach one.
+
+Stacks share their layers. A registry is copied once as it's put on a stack, if you go on using it.
+Putting a thousand ten-rule registries on a stack of 100,000 rules, each alone, and resolving three
+steps with each, takes about 10 ms in all. That time grows with the number of layers, since a lookup
+tries them in turn: it's 0.2 seconds if those rules are in 1,000 layers, and 2 seconds in 10,000.
 
 Two kinds of head are tried one by one, so thousands of them take seconds:
 - those that are only told apart by a repeated variable, as `T(?a, ?a, X)` is from `T(A, B, ?c)`;
@@ -126,13 +187,19 @@ other way around.
   as it was. An accepted rule goes last, and the others are kept.
 - **Choosing.** A rule is chosen if any matches, and it's more specific than each other one that
   does. That holds for heads of any length, and whatever order they were added in.
-- **A tree.** Its root is your request, and no request has two steps. Each step has the registry's
-  most specific rule for its request, and each premise has a step for just what it asks for, with
-  the same meanings for the variables. The tree is within both limits.
-- **A failure.** Its chain starts at your request, and each link is a premise of the most specific
-  rule for the one before. Its reason is true of the last, as the table above says. For `:too_many`,
-  your request really does lead to that many others.
-- **A failure's message.** An `Unresolved`'s message is at most 12,500 bytes. It's printed from a
+- **Stacking.** A new stack has the old one's layers, and then the new registry. A stack chooses a
+  rule if any layer has a match, and it's the most specific one of the highest such layer. A new top
+  layer that doesn't match a request doesn't change which choice is the right one for it.
+- **A tree,** from a registry or a stack. Its root is your request, and no request has two steps in
+  one layer. Each step has its layer's most specific rule for its request, and each premise has a
+  step for just what it asks for, with the same meanings for the variables. The root and each
+  premise get the highest layer with a match, among those that they may look in. The tree is within
+  both limits.
+- **A failure,** from either. Its chain starts at your request, and each link is a premise of the
+  most specific rule for the one before, in that one's layer. Each layer that it gives is the
+  highest with a match where that link may look. Its reason and `beneath` are true of the last, as
+  described above. For `:too_many`, your request really does lead to that many other steps.
+- **A failure's message.** An `Unresolved`'s message is at most 14,000 bytes. It's printed from a
   division of the chain that has every place once, in order. Which requests it shows, and the text
   for each part, are only tested.
 - **Resolving always ends.**
@@ -155,11 +222,12 @@ would panic rather than be returned.
 - When a forbidden cycle was hidden behind a permitted one, the cycle that's reported is real.
 
 **Only tested:** that those checks always pass, that a tree has no step which your request doesn't
-need, which of several problems is reported, that a chain doesn't repeat itself before its end, the
-limit on nesting, reading and printing, and speed. The first four are compared with a plain model in
-tests/model.tests, on all graphs of three requests and on random registries. Those include heads
-that are longer than the 256 symbols which are indexed for choosing, and searches that meet each
-limit. Messages, and the turn that they show, are checked against drawn chains in
-tests/message_model.tests. Every character is printed and read back in tests/printing.tests. The
-scripts in test/ time large inputs and adding families of heads with drawn shapes, and print trees
-that are a million levels deep.
+need, which of several problems is reported, that a chain doesn't repeat a step before its end, that
+a top layer which matches none of the requests leaves the whole tree or failure as it was, the limit
+on nesting, reading (including `^`) and printing, and speed. The first five are checked with a plain
+model in tests/model.tests, on all graphs of three requests and on random registries and stacks.
+Those include heads that are longer than the 256 symbols which are indexed for choosing, and
+searches that meet each limit. Messages, and the turn that they show, are checked against drawn
+chains in tests/message_model.tests. Every character is printed and read back in
+tests/printing.tests. The scripts in test/ time large inputs, large and tall stacks, and adding
+families of heads with drawn shapes, and print trees that are a million levels deep.
