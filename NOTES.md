@@ -1,10 +1,7 @@
 # Notes
 
 ## Open questions about the spec
-- Does the speed that's asked of a stack of 100,000 rules have to hold when they're in many
-  thousands of layers? It's taken to be about the number of rules. A lookup tries the layers in
-  turn, so the thousand small requests pass one second at about 5,000 layers (see README.md). Going
-  higher would take an index that stacks share across their layers.
+None.
 
 ## What must always hold
 1. A rule is only used for a request that its head matches, and a variable stands for the same thing
@@ -26,6 +23,10 @@
 9. A stack never changes, whatever is put on it or added to its registries later.
 10. A new top layer changes neither the tree nor the failure for my request, unless one of its heads
     matches a request that came up without it.
+11. A blank matches any one part of a request, whatever the rest of the head matches.
+12. The bindings of a choice or a step are those of the head's variables, with nothing for its
+    blanks.
+13. No rule has a blank in a premise.
 
 ## Other rules
 - A less specific rule or a lower layer is never tried when the chosen one's premises fail.
@@ -34,8 +35,12 @@
   no limit on memory.
 - A third head doesn't excuse an overlap, even if it covers just what the two share.
 - A chain is "shown" by the failure's `chain`, which is whole. Its message is cut as README.md says.
-- The two slow kinds of head, and the time for a million rules, are acceptable as README.md gives
-  them.
+- The speed that's asked for is about the number of rules. The two slow kinds of head, and the times
+  for a million rules and for thousands of layers, are acceptable as README.md gives them.
+- When heads are compared, each blank counts as a variable that's used nowhere else. So `P(?_, ?_)`
+  can't share a registry with `P(?a, ?b)`, nor `P(L(?_), L(?_))` with `P(?a, ?a)`.
+- A variable that's named `_` is printed as `?"_"`, in messages too, since `?_` would read back as a
+  blank.
 - A name with a different number of arguments is a different thing, and `Unit()` is `Unit`.
 - Names are compared byte for byte.
 - A name with a combining mark, or with a digit that isn't ASCII, has to be quoted.
