@@ -25,6 +25,7 @@ Pattern is Shown {
 pub Pattern is Nested {
   fn label(self) -> Text {
     match self {
+      :variable("_") => `?"_"`  // Without the quotes, it would be the spelling of a blank.
       :variable(name) => "?{names.written(name)}"
       :node(name, _) => names.written(name)
     }

@@ -72,3 +72,9 @@ test "every character has the right spelling, even after a backslash, and reads 
     expect Request.parse("{Request(name)}").name == name
   }
 }
+
+test "a variable that's named _ is quoted, and no other name with an underscore is" {
+  pattern = Pattern.node("_", [:variable("_"), :variable("__"), :variable("_a")])
+  expect "{pattern}" == `_(?"_", ?__, ?_a)` and Pattern.parse("{pattern}") == pattern
+  expect "{InvalidRule.unbound_variable("_")}" == `?"_" is in a premise but not in the head`
+}
