@@ -2,7 +2,8 @@
 // look at them all.
 //
 // It's a trie of the heads' symbols, read from left to right (a discrimination tree). It treats all
-// variables alike, so it may offer a head that doesn't fit, but it never leaves out one that does.
+// variables and blanks alike, so it may offer a head that doesn't fit, but it never leaves out one
+// that does.
 
 import ./matching { Bindings, fits, matches }
 import ./pattern { Pattern }
@@ -119,7 +120,7 @@ fn add_symbols(pattern: Pattern, edit symbols: List<Symbol>) {
   claim symbols == old symbols + spelling(pattern)
 
   match pattern {
-    :variable(_) => symbols.push(:variable)
+    :variable(_) | :blank => symbols.push(:variable)
     :node(name, arguments) => {
       symbols.push(:named(name, arguments.size))
       for argument in arguments { add_symbols(argument, edit symbols) }

@@ -9,7 +9,8 @@ part lemmas/matching
 // What each variable of a rule stands for.
 pub type Bindings = Map<Text, Request>
 
-// Whether the pattern is the request, if each variable is read as the one thing it's bound to.
+// Whether the pattern is the request, if each variable is read as the one thing it's bound to, and
+// each blank as whatever is in its place.
 pub spec fn fits(pattern: Pattern, bindings: Bindings, request: Request) -> Bool {
   match pattern {
     :variable(name) => bindings.get(name) is some(value) and value == request
@@ -18,6 +19,7 @@ pub spec fn fits(pattern: Pattern, bindings: Bindings, request: Request) -> Bool
         and arguments.size == request.arguments.size
         and every at, argument in arguments { fits(argument, bindings, request.arguments[at]) }
     }
+    :blank => true
   }
 }
 
@@ -64,6 +66,7 @@ fn bind(pattern: Pattern, request: Request, edit bindings: Bindings) -> Bool {
         if not bind(argument, request.arguments[at], edit bindings) { return false }
       }
     }
+    :blank => {}
   }
 
   true
@@ -80,5 +83,6 @@ pub fn fill(pattern: Pattern, bindings: Bindings) -> Request {
   match pattern {
     :variable(name) => bindings.get(name) else panic("a rule's head binds all of its variables")
     :node(name, arguments) => Request(name, arguments.map(argument => fill(argument, bindings)))
+    :blank => panic("no rule has a blank in a premise")
   }
 }

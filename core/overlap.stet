@@ -45,8 +45,8 @@ fn unify(first: Pattern, second: Pattern) -> Request? {
   request_for(nodes, classes, first_root)
 }
 
-// Adds a pattern's nodes, with just one for each variable, and returns the position of its root.
-// `sources` is only there for the proof.
+// Adds a pattern's nodes, with just one for each variable and a new one for each blank, and returns
+// the position of its root. `sources` is only there for the proof.
 fn flatten(
   pattern: Pattern,
   edit nodes: List<Node>,
@@ -71,6 +71,7 @@ fn flatten(
 
       nodes.push(:named(name, positions))
     }
+    :blank => nodes.push(:variable)
   }
 
   sources = proof_only(Sources { ..sources, patterns: sources.patterns + [pattern] })

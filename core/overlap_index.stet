@@ -4,8 +4,8 @@
 // path index). A search intersects those sets, 64 heads at a time, and ignores the places where the
 // new head has a variable. A trie would have to walk past all that the other heads have there.
 //
-// It treats all variables alike, so it may offer a head that doesn't overlap, but it never leaves
-// out one that does.
+// It treats all variables and blanks alike, so it may offer a head that doesn't overlap, but it
+// never leaves out one that does.
 
 import bitset { BitSet }
 import ./id_set { IdSet }
@@ -51,7 +51,7 @@ fn add_at(edit place: Place, pattern: Pattern, id: Size) {
   }
 
   match pattern {
-    :variable(_) => place.variables.add(id)
+    :variable(_) | :blank => place.variables.add(id)
     :node(name, arguments) => {
       edit named = place.named.get_or_insert_by((name, arguments.size), () => {
         Named { arguments: List.filled(arguments.size, Place {}) }

@@ -1,4 +1,4 @@
-// The trees with variables that rules are written in, such as Show(List(?item)).
+// The trees with variables and blanks that rules are written in, such as Show(List(?item)).
 
 import ./names
 import ./syntax
@@ -8,14 +8,26 @@ import ./writing { Nested }
 // walked by recursion, so this keeps them well inside the stack.
 pub const max_nesting = 1_000
 
-pub type Pattern = variable(Text) | node(Text, List<Pattern>)
+// A blank matches any one part of a request, and binds nothing.
+pub type Pattern = variable(Text) | node(Text, List<Pattern>) | blank
 
 // Whether the pattern has a variable with this name.
 pub spec fn Pattern.mentions(self, variable: Text) -> Bool {
   match self {
     :variable(name) => name == variable
     :node(_, arguments) => any argument in arguments { argument.mentions(variable) }
+    :blank => false
   }
+}
+
+// It recurses, so the pattern has to be within `max_nesting`.
+internal fn Pattern.has_blank(self) -> Bool {
+  :node(_, arguments) = self else return self is :blank
+  for argument in arguments {
+    if argument.has_blank() { return true }
+  }
+
+  false
 }
 
 Pattern is Shown {
@@ -28,12 +40,13 @@ pub Pattern is Nested {
       :variable("_") => `?"_"`  // Without the quotes, it would be the spelling of a blank.
       :variable(name) => "?{names.written(name)}"
       :node(name, _) => names.written(name)
+      :blank => "?_"
     }
   }
 
   fn children(self) -> [Pattern] {
     match self {
-      :variable(_) => []
+      :variable(_) | :blank => []
       :node(_, arguments) => arguments
     }
   }

@@ -21,14 +21,16 @@ pub type Rule<Provider: Owned> {
     }
   }
 
-// A variable that only a premise has is refused, since nothing would say what it stands for.
-pub type InvalidRule = unbound_variable(Text) | too_deep
+// A variable that only a premise has is refused, since nothing would say what it stands for. So is
+// a blank in a premise.
+pub type InvalidRule = unbound_variable(Text) | too_deep | blank_in_premise
 
 InvalidRule is Shown {
   fn text(self) -> Text {
     match self {
       :unbound_variable(name) => "{Pattern.variable(name)} is in a premise but not in the head"
       :too_deep => "a pattern is nested more than {max_nesting} levels deep"
+      :blank_in_premise => "a premise can't have a blank"
     }
   }
 }
@@ -69,6 +71,7 @@ pub fn Rule.new(
     fail InvalidRule.too_deep
   }
 
+  if premises.any(premise => premise.has_blank()) { fail InvalidRule.blank_in_premise }
   for name in used {
     if not bound.has(name) { fail InvalidRule.unbound_variable(name) }
   }
@@ -115,5 +118,6 @@ fn add_variables(pattern: Pattern, edit names: Set<Text>) {
   match pattern {
     :variable(name) => names.add(name)
     :node(_, arguments) => for argument in arguments { add_variables(argument, edit names) }
+    :blank => {}
   }
 }

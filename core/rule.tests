@@ -46,3 +46,21 @@ test "^ in a quoted name is part of the name" {
   expect rule.premises == [Pattern.node("^Db", [])] and rule.looks_beneath.is_empty()
   expect "{rule.premises[0]}" == `"^Db"`
 }
+
+test "a blank in a premise is reported after deep nesting, and before an unbound variable" {
+  var premises: List<Pattern> = [:blank, :variable("unbound"), nested(1_001)]
+  for at in 1..premises.size { premises.swap(at, each(0..=at)) }
+  expect Rule.new(1, :blank, premises) fails InvalidRule.too_deep
+
+  premises.retain(premise => premise is not :node(_, _))
+  expect Rule.new(1, nested(1_001), premises) fails InvalidRule.too_deep
+  expect Rule.new(1, :blank, premises) fails InvalidRule.blank_in_premise
+}
+
+test "a blank is a level of nesting, and is found at the deepest one" {
+  deepest = Pattern.parse("{"L(".repeat(999)}?_{")".repeat(999)}")
+  expect Rule.new(1, deepest).head == deepest
+  expect Rule.new(1, deepest, [deepest]) fails InvalidRule.blank_in_premise
+  expect Rule.new(1, :node("L", [deepest])) fails InvalidRule.too_deep
+  expect Rule.new(1, deepest, [:node("L", [deepest])]) fails InvalidRule.too_deep
+}

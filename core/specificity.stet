@@ -17,6 +17,7 @@ pub spec fn becomes(general: Pattern, parts: Parts, specific: Pattern) -> Bool {
         and arguments.size == others.size
         and every at, argument in arguments { becomes(argument, parts, others[at]) }
     }
+    :blank => true
   }
 }
 
@@ -42,7 +43,8 @@ pub fn covers(general: Pattern, specific: Pattern) -> Bool {
 }
 
 // This is like matching a request, but the variables of `specific` are treated as names that
-// nothing else has.
+// nothing else has. Each of its blanks is a different such name, so no part that has one is the
+// same as another part.
 fn bind_parts(general: Pattern, specific: Pattern, edit parts: Map<Text, Pattern>) -> Bool {
   claim extends(SpecMap.of(parts), SpecMap.of(old parts))
   claim if result { becomes(general, SpecMap.of(parts), specific) }
@@ -54,7 +56,10 @@ fn bind_parts(general: Pattern, specific: Pattern, edit parts: Map<Text, Pattern
 
   match general {
     :variable(name) => {
-      if parts.get(name) is some(earlier) { return earlier == specific }
+      if parts.get(name) is some(earlier) {
+        return earlier == specific and not specific.has_blank()
+      }
+
       parts[name] = specific
     }
     :node(name, arguments) => {
@@ -64,6 +69,7 @@ fn bind_parts(general: Pattern, specific: Pattern, edit parts: Map<Text, Pattern
         if not bind_parts(argument, other_arguments[at], edit parts) { return false }
       }
     }
+    :blank => {}
   }
 
   true

@@ -1,7 +1,7 @@
 // Reads patterns, premises and requests from text.
 //
 //   premise = [ "^" ] tree
-//   tree = "?" name | name [ "(" [ tree { "," tree } ] ")" ]
+//   tree = "?_" | "?" name | name [ "(" [ tree { "," tree } ] ")" ]
 //   name = letters, digits, "_" and ".", or a JSON string of whole characters
 
 import json
@@ -61,7 +61,13 @@ fn read_tree(edit input: scan.Scanner, allows_variables: Bool) -> Pattern {
     fail input.error("a request can't have a variable")
   }
 
-  if input.eat("?") { return :variable(read_name(edit input)) }
+  start = input.offset()
+  if input.eat("?") {
+    variable = read_name(edit input)
+
+    // It's the spelling that makes a blank, since ?"_" is a variable.
+    return if input.text_since(start) == "?_" { :blank } else { :variable(variable) }
+  }
 
   name = read_name(edit input)
   var arguments = List<Pattern>()

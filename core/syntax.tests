@@ -61,6 +61,17 @@ test "a request can't have a variable" {
   }
 }
 
+test "only the exact spelling ?_ is a blank" {
+  expect parse_pattern(each("?_", " ?_ ")) == :blank
+  expect parse_pattern(each(`?"_"`, `?"\u005f"`)) == :variable("_")
+  for name in ["_a", "a_", "__", "_.", "_0", "_é"] {
+    expect parse_pattern("?{name}") == :variable(name)
+  }
+
+  expect parse_pattern(`_("?_")`) == :node("_", [:node("?_", [])])
+  expect parse_pattern("? _") fails SyntaxError { offset: 1, .. }
+}
+
 fn nested(levels: Int) -> Text { "L(".repeat(levels - 1) + "Int" + ")".repeat(levels - 1) }
 
 test "text can nest a thousand levels and no more" {

@@ -8,7 +8,7 @@ spec data Word { symbols: List<Symbol> }
 // All of a pattern's symbols, from left to right.
 spec fn spelling(pattern: Pattern) -> [Symbol] {
   match pattern {
-    :variable(_) => [:variable]
+    :variable(_) | :blank => [:variable]
     :node(name, arguments) => {
       [Symbol.named(name, arguments.size)] + arguments.flat_map(argument => spelling(argument))
     }

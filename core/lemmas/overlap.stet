@@ -111,7 +111,7 @@ spec fn size_of(pattern: Pattern) -> Int {
   claim result > 0
 
   match pattern {
-    :variable(_) => 1
+    :variable(_) | :blank => 1
     :node(_, arguments) => 1 + arguments.sum(argument => size_of(argument))
   }
 }

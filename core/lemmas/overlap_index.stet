@@ -5,7 +5,7 @@ part of overlap_index
 // Whether each part of the pattern is recorded under this id, at the place where it stands.
 spec fn holds(place: Place, pattern: Pattern, id: Size) -> Bool {
   match pattern {
-    :variable(_) => place.variables.has(id)
+    :variable(_) | :blank => place.variables.has(id)
     :node(name, arguments) => {
       place.named.get((name, arguments.size)) is some(named)
         and named.ids.has(id)

@@ -81,6 +81,7 @@ pub spec fn replaced(pattern: Pattern, parts: Parts) -> Pattern {
   match pattern {
     :variable(name) => parts.get(name) else pattern
     :node(name, arguments) => :node(name, arguments.map(argument => replaced(argument, parts)))
+    :blank => :blank
   }
 }
 
