@@ -17,14 +17,14 @@ fn trees(leaves: [Str], levels: Int) -> List<Text> {
 }
 
 pub fn patterns(levels: Int) -> List<Pattern> {
-  trees(["A", "?x", "?y"], levels).map(text => Pattern.parse(text))
+  trees(["A", "?x", "?y", "?_"], levels).map(text => Pattern.parse(text))
 }
 
 pub fn requests(levels: Int) -> List<Request> {
   trees(["A", "B"], levels).map(text => Request.parse(text))
 }
 
-// The same pattern with no variable used twice, which is how an index sees it.
+// The same pattern with no blank and no variable used twice, which is how an index sees it.
 pub fn loosened(pattern: Pattern, place: Str = "") -> Pattern {
   :node(name, arguments) = pattern else return :variable(place)
   :node(name, List.filled_by(arguments.size, at => loosened(arguments[at], "{place}.{at}")))

@@ -4,7 +4,7 @@
 import providers { Limits, Overlap, Registry, Request, Rule, Stack, Tree, Unresolved }
 import random { Rng }
 
-// A name that starts with "?" is a variable.
+// The name "?_" is a blank, and any other that starts with "?" is a variable.
 data Term { name: Text, arguments: List<Term> = [] }
 
 Term is Shown {
@@ -27,7 +27,15 @@ data PlainRule {
 // A request, and the layer that provides it. If none does, `beneath` is where a "^" sent it.
 data PlainStep { term: Term, layer: Size?, beneath: Size? = none }
 
-fn Term.is_variable(self) -> Bool { @name.starts_with("?") }
+fn Term.is_blank(self) -> Bool { @name == "?_" }
+fn Term.is_variable(self) -> Bool { @name.starts_with("?") and not @is_blank() }
+
+// The head with a name invented for each blank, which is how heads are compared.
+fn Term.named(self, place: Str = "") -> Term {
+  if @is_blank() { return Term { name: "?blank{place}" } }
+  arguments = List.filled_by(@arguments.size, at => @arguments[at].named("{place}.{at}"))
+  Term { name: @name, arguments }
+}
 
 fn Term.depth(self) -> Int {
   1 + (@arguments.map(argument => argument.depth()).max() else 0)
@@ -35,6 +43,7 @@ fn Term.depth(self) -> Int {
 
 // What's in the term at each place where the pattern has a variable, if they agree elsewhere.
 fn places(pattern: Term, term: Term) -> List<(Text, Term)>? {
+  if pattern.is_blank() { return [] }
   if pattern.is_variable() { return [(pattern.name, term)] }
   if pattern.name != term.name or pattern.arguments.size != term.arguments.size { return none }
   var found = List<(Text, Term)>()
@@ -85,8 +94,8 @@ fn overlaps(first: Term, second: Term) -> Bool {
 fn first_conflict(rules: [PlainRule], head: Term, layer: Size) -> Int? {
   rules.find_where(rule => {
     rule.layer == layer
-      and overlaps(rule.head, head)
-      and matches(rule.head, head) == matches(head, rule.head)
+      and overlaps(rule.head.named(), head.named())
+      and matches(rule.head, head.named()) == matches(head, rule.head.named())
   })
 }
 
@@ -96,7 +105,7 @@ fn best(rules: [PlainRule], step: PlainStep) -> Int? {
   heads = rules
     .filter(rule => rule.layer == layer and matches(rule.head, step.term))
     .map(rule => rule.head)
-  winners = heads.filter(head => heads.all(other => matches(other, head)))
+  winners = heads.filter(head => heads.all(other => matches(other, head.named())))
   [winner] = winners else panic("{step.term} is ambiguous among {heads}")
   rules.find_where(rule => rule.layer == layer and rule.head == winner)
 }
@@ -218,7 +227,9 @@ fn check_tree(rules: [PlainRule], root: PlainStep, tree: Tree<Int>) {
     }
 
     values = step.bindings.map((name, request) => ("?{name}", term_for(request)))
-    expect filled(rules[step.rule.provider].head, values) == plain[at].term
+    found =
+      places(rules[step.rule.provider].head, plain[at].term) else panic("the best rule matches")
+    expect values.all(value => found.has(value)) and found.all(value => values.has(value))
   }
 }
 
@@ -321,7 +332,7 @@ fn random_term(edit rng: Rng, levels: Int, leaves: [Term]) -> Term {
 
 fn random_rule(edit rng: Rng, constants: [Term]) -> PlainRule {
   variables = atoms(["?x", "?y"])
-  head = random_term(edit rng, 3, constants + variables)
+  head = random_term(edit rng, 3, constants + variables + atoms(["?_"]))
   leaves = constants + variables.filter(variable => head.mentions(variable.name))
   premises = List.filled_by(rng.below(3), _ => random_term(edit rng, 2, leaves))
   PlainRule { head, premises, permits_cycles: rng.below(4) == 0 }
@@ -364,9 +375,13 @@ test "so do those whose heads go past the 256 symbols that are indexed for choos
   expect ["refused", "tree", "missing"].all(ending => endings.has(ending))
 }
 
-test "wide heads with many repeated variables are refused as the model says" (seed: Int) {
+test "wide heads with many repeated variables are refused as the model says" (
+  seed: Int,
+  has_blanks: Bool,
+) {
   var rng = random.new(seed), registry = Registry<Int>.new(), rules = List<PlainRule>()
-  leaves = atoms(["A", "?x", "?y", "?z"])
+  var leaves = atoms(["A", "?x", "?y", "?z"])
+  if has_blanks { leaves += atoms(["?_", "?_"]) }
   for _ in 0..30 {
     head = Term { name: "T", arguments: List.filled_by(4, _ => random_term(edit rng, 2, leaves)) }
     _ = add_to_both(edit rules, edit registry, PlainRule {
