@@ -50,7 +50,7 @@ fn main() {
     request = request_for(shape, Request("A"))
     if "{request}" != text_for(shape, "A") { panic("a request's text is wrong") }
 
-    for leaf in ["A", "?a", `"a b"`] {
+    for leaf in ["A", "?a", "?_", `"a b"`] {
       pattern = pattern_for(shape, Pattern.parse(leaf))
       text = text_for(shape, leaf)
       if "{pattern}" != text { panic("a pattern's text is wrong") }

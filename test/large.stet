@@ -79,6 +79,18 @@ fn wide_rule(width: Size) -> Bool {
     and registry.resolve(Request.parse("All({names})")).steps.size == width + 1
 }
 
+// Heads with this many blanks are ranked, refused and matched.
+fn wide_blanks(width: Size) -> Bool {
+  var registry = Registry<Text>.new()
+  blanks = "?_, ".repeat(width)
+  names = List.filled_by(width, n => "N{n}").join(", ")
+  registry.add(Rule<Text>.parse("all", "All({blanks}?last)"))
+  registry.add(Rule<Text>.parse("end", "All({blanks}End)"))
+  _ = registry.add(Rule<Text>.parse("clash", "All({"?v, ".repeat(width)}?_)")) catch Overlap(_) {}
+  step = registry.resolve(Request.parse("All({names}, End)")).steps[0]
+  registry.rules.size == 2 and step.rule.provider == "end" and step.bindings.is_empty()
+}
+
 // This would take 2^40 different requests.
 fn runaway() -> Bool {
   var registry = Registry<Text>.new()
@@ -180,6 +192,7 @@ fn main() {
   timed("100,000 rules", () => many_rules(100_000))
   timed("50,000 tenants and then 50,000 services", () => tenants_then_services(50_000))
   timed("a rule with 100,000 premises", () => wide_rule(100_000))
+  timed("heads with 100,000 blanks", () => wide_blanks(100_000))
   timed("a chain of a million requests", () => long_chain(1_000_000))
   timed("a cycle of a million requests", () => long_cycle(1_000_000))
   timed("a search that reaches max_requests", runaway)

@@ -9,6 +9,8 @@ import random { Rng }
 // Adding takes a few times as long as reading, and a hundred times if it visits the other family.
 const max_slowdown = 20
 
+const digits = ascii_set("0123456789")
+
 // A head with "#" wherever the number goes. Each of its variables is used once.
 fn random_shape(edit rng: Rng, family: Str, levels: Int, place: Str = "") -> Text {
   if levels == 1 or not place.is_empty() and rng.below(4) > 0 {
@@ -26,6 +28,10 @@ fn random_shape(edit rng: Rng, family: Str, levels: Int, place: Str = "") -> Tex
   // allow(may-not-terminate): each call has one level fewer.
   parts = List.filled_by(count, at => random_shape(edit rng, family, levels - 1, "{place}{at}"))
   "{name}({parts.join(", ")})"
+}
+
+fn with_blanks(shape: Text) -> Text {
+  shape.split_text("?v").map(rest => rest.trim_chars(digits)).join("?_")
 }
 
 fn heads_of(shapes: [Text], count: Size) -> List<Text> {
@@ -70,6 +76,9 @@ fn main() {
     if not can_share_a_registry(shapes) { continue }
     tried += 1
     if not is_quick(shapes, 30_000) { slow += 1 }
+
+    // Some are tried again with a blank for each variable.
+    if tried % 4 == 0 and not is_quick(shapes.map(with_blanks), 30_000) { slow += 1 }
 
     // Some are tried again behind a long start that they all share.
     if tried % 20 == 0 {
