@@ -74,6 +74,7 @@ fn bind(pattern: Pattern, request: Request, edit bindings: Bindings) -> Bool {
 
 // Replaces each variable with what it stands for. They all have to be bound.
 pub fn fill(pattern: Pattern, bindings: Bindings) -> Request {
+  proved require pattern.is_blank_free()
   proved require every name: Text {
     if pattern.mentions(name) { bindings.has(name) }
   }

@@ -7,7 +7,7 @@ import graph { Graph, UnionFind }
 import ./matching { bindings_for, matches }
 import ./pattern { Pattern }
 import ./request { Request }
-import ./specificity { Parts, becomes, have_a_common_case, replaced, replacing_gives }
+import ./specificity { Parts, becomes, have_a_common_case }
 
 part lemmas/overlap
 
@@ -33,12 +33,12 @@ fn unify(first: Pattern, second: Pattern) -> Request? {
 
   var nodes = List<Node>(), first_variables = Map<Text, Size>()
   var second_variables = Map<Text, Size>()
-  var sources: ProofOnly<Sources> = proof_only(Sources { patterns: [], start: 0 })
-  first_root = flatten(first, edit nodes, edit first_variables, edit sources)
+  var sources: ProofOnly<Sources> = proof_only(Sources { head: first, places: [], start: 0 })
+  first_root = flatten(first, edit nodes, edit first_variables, edit sources, proof_only(:root))
   spec first_nodes = nodes
   spec first_sources = sources
-  sources = proof_only(Sources { ..sources, start: nodes.size })
-  second_root = flatten(second, edit nodes, edit second_variables, edit sources)
+  sources = proof_only(Sources { ..sources, head: second, start: nodes.size })
+  second_root = flatten(second, edit nodes, edit second_variables, edit sources, proof_only(:root))
   proof common_case_solves(first_nodes, first_sources, first_root, nodes, sources, second_root)
 
   classes = try merge(edit nodes, first_root, second_root)
@@ -46,15 +46,17 @@ fn unify(first: Pattern, second: Pattern) -> Request? {
 }
 
 // Adds a pattern's nodes, with just one for each variable and a new one for each blank, and returns
-// the position of its root. `sources` is only there for the proof.
+// the position of its root. `sources` and `place` are only there for the proof.
 fn flatten(
   pattern: Pattern,
   edit nodes: List<Node>,
   edit variables: Map<Text, Size>,
   edit sources: ProofOnly<Sources>,
+  place: ProofOnly<Place>,
 ) -> Size {
   proved require sources.describe(nodes) and sources.locate(variables)
-  claim sources.describe(nodes) and sources.locate(variables) and sources.has(result, pattern)
+  proved require part_at(sources.head, place) == pattern
+  claim sources.describe(nodes) and sources.locate(variables) and sources.has(result, place)
   claim (old nodes).is_prefix_of(nodes) and sources.follow(old sources)
 
   match pattern {
@@ -65,8 +67,9 @@ fn flatten(
     }
     :node(name, arguments) => {
       var positions = List<Size>()
-      for argument in arguments {
-        positions.push(flatten(argument, edit nodes, edit variables, edit sources))
+      for at, argument in arguments {
+        inner: ProofOnly<Place> = proof_only(:argument(place, at))
+        positions.push(flatten(argument, edit nodes, edit variables, edit sources, inner))
       }
 
       nodes.push(:named(name, positions))
@@ -74,7 +77,7 @@ fn flatten(
     :blank => nodes.push(:variable)
   }
 
-  sources = proof_only(Sources { ..sources, patterns: sources.patterns + [pattern] })
+  sources = proof_only(Sources { ..sources, places: sources.places + [place] })
   nodes.size - 1
 }
 

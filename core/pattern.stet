@@ -20,8 +20,29 @@ pub spec fn Pattern.mentions(self, variable: Text) -> Bool {
   }
 }
 
+// Whether the pattern has this variable in two places or more.
+pub spec fn Pattern.repeats(self, variable: Text) -> Bool {
+  claim if result { @mentions(variable) }
+
+  self is :node(_, arguments) and any at, argument in arguments {
+    argument.repeats(variable)
+      or argument.mentions(variable)
+        and any earlier in 0..at { arguments[earlier].mentions(variable) }
+  }
+}
+
+pub spec fn Pattern.is_blank_free(self) -> Bool {
+  match self {
+    :variable(_) => true
+    :node(_, arguments) => every argument in arguments { argument.is_blank_free() }
+    :blank => false
+  }
+}
+
 // It recurses, so the pattern has to be within `max_nesting`.
 internal fn Pattern.has_blank(self) -> Bool {
+  claim result == not @is_blank_free()
+
   :node(_, arguments) = self else return self is :blank
   for argument in arguments {
     if argument.has_blank() { return true }

@@ -76,6 +76,8 @@ pub spec fn Request.parts(self) -> [Request] {
 }
 
 pub spec fn Request.as_pattern(self) -> Pattern {
+  claim result.is_blank_free()
+
   :node(@name, @arguments.map(argument => argument.as_pattern()))
 }
 

@@ -15,6 +15,7 @@ pub type Rule<Provider: Owned> {
   // The positions of its `^` premises, which are only looked up in the layers beneath its own.
   pub readonly looks_beneath: Set<Size>,
 }
+  claim every premise in @premises { premise.is_blank_free() }
   claim every premise in @premises {
     every name: Text {
       if premise.mentions(name) { @head.mentions(name) }
@@ -55,6 +56,14 @@ pub fn Rule.new(
 
   claim if fails :unbound_variable(name) {
     not head.mentions(name) and any premise in premises { premise.mentions(name) }
+  }
+
+  claim if fails :unbound_variable(_) {
+    every premise in premises { premise.is_blank_free() }
+  }
+
+  claim if fails :blank_in_premise {
+    any premise in premises { not premise.is_blank_free() }
   }
 
   var bound = Set<Text>(), used = Set<Text>()

@@ -7,7 +7,8 @@ part lemmas/specificity
 // The pattern that each variable is replaced with.
 pub type Parts = SpecMap<Text, Pattern>
 
-// Whether `specific` is what you get by replacing each variable of `general` with its part.
+// Whether `specific` is what you get by replacing each variable of `general` with its part, and
+// each blank with anything.
 pub spec fn becomes(general: Pattern, parts: Parts, specific: Pattern) -> Bool {
   match general {
     :variable(name) => parts.get(name) is some(part) and part == specific
@@ -21,9 +22,19 @@ pub spec fn becomes(general: Pattern, parts: Parts, specific: Pattern) -> Bool {
   }
 }
 
-// Whether replacing the variables of `general` can make it into `specific`.
+// Whether no variable that's repeated stands for a part with a blank. Two blanks look the same, but
+// needn't match the same thing, so P(?_, ?_) isn't a case of P(?a, ?a).
+pub spec fn copies_no_blank(general: Pattern, parts: Parts) -> Bool {
+  every name, part in parts {
+    if general.repeats(name) { part.is_blank_free() }
+  }
+}
+
+// Whether replacing the variables and blanks of `general` can make it into `specific`.
 pub spec fn is_case_of(specific: Pattern, general: Pattern) -> Bool {
-  any parts: Parts { becomes(general, parts, specific) }
+  any parts: Parts {
+    becomes(general, parts, specific) and copies_no_blank(general, parts)
+  }
 }
 
 pub spec fn is_more_specific(first: Pattern, second: Pattern) -> Bool {
@@ -48,8 +59,20 @@ pub fn covers(general: Pattern, specific: Pattern) -> Bool {
 fn bind_parts(general: Pattern, specific: Pattern, edit parts: Map<Text, Pattern>) -> Bool {
   claim extends(SpecMap.of(parts), SpecMap.of(old parts))
   claim if result { becomes(general, SpecMap.of(parts), specific) }
+  claim if result {
+    every name: Text {
+      parts.has(name) == ((old parts).has(name) or general.mentions(name))
+    }
+  }
+
+  claim if result {
+    reuses_no_blank(general, SpecMap.of(parts), SpecMap.of(old parts))
+  }
+
   claim every other: Parts {
-    if extends(other, SpecMap.of(old parts)) and becomes(general, other, specific) {
+    if extends(other, SpecMap.of(old parts))
+        and becomes(general, other, specific)
+        and reuses_no_blank(general, other, SpecMap.of(old parts)) {
       result and extends(other, SpecMap.of(parts))
     }
   }
@@ -66,6 +89,19 @@ fn bind_parts(general: Pattern, specific: Pattern, edit parts: Map<Text, Pattern
       :node(other_name, other_arguments) = specific else return false
       if name != other_name or arguments.size != other_arguments.size { return false }
       for at, argument in arguments {
+        spec start = SpecMap.of(old parts)
+
+        invariant has_just(SpecMap.of(parts), start, arguments, at)
+        invariant reuse_no_blank(arguments, at, SpecMap.of(parts), start)
+        invariant every other: Parts {
+          if extends(other, start)
+              and becomes(general, other, specific)
+              and reuses_no_blank(general, other, start) {
+            extends(other, SpecMap.of(parts))
+          }
+        }
+
+        proof argument_reuses_no_blank(general, arguments, at, SpecMap.of(parts), start)
         if not bind_parts(argument, other_arguments[at], edit parts) { return false }
       }
     }

@@ -73,6 +73,7 @@ spec fn is_inside(request: Request, whole: Request) -> Bool {
 // For each variable, the part of `whole` that it stands for.
 spec fn parts_for(bindings: Bindings, whole: Request) -> Parts {
   claim every name, value in bindings { result.get(name) == pattern_for(value, whole) }
+  claim every _, part in result { part.is_blank_free() }
 
   var parts = Parts()
   for entry in bindings.entry_list() {

@@ -4,31 +4,45 @@
 
 part of overlap
 
-// The pattern that each node was made from. Those of the head that's being flattened begin at
-// `start`.
-spec data Sources { patterns: List<Pattern>, start: Int }
+spec type Place = root | argument(Place, Int)
 
-spec fn Sources.has(self, node: Int, pattern: Pattern) -> Bool {
-  0 <= @start <= node < @patterns.size and @patterns[node] == pattern
+spec fn part_at(pattern: Pattern, place: Place) -> Pattern? {
+  :argument(outer, at) = place else return pattern
+  if part_at(pattern, outer) is some(:node(_, arguments)) { arguments.get(at) } else { none }
+}
+
+// The place that each node was made from. Those of `head`, which is being flattened, begin at
+// `start`.
+spec data Sources { head: Pattern, places: List<Place>, start: Int }
+
+// Whether the node was made from this place, or from another that has the same variable.
+spec fn Sources.has(self, node: Int, place: Place) -> Bool {
+  0 <= @start <= node < @places.size
+    and (@places[node] == place
+      or part_at(@head, place) is some(:variable(name)) and @has_variable(node, name))
+}
+
+spec fn Sources.has_variable(self, node: Int, name: Text) -> Bool {
+  0 <= @start <= node < @places.size and part_at(@head, @places[node]) == Pattern.variable(name)
 }
 
 spec fn Sources.describe(self, nodes: [Node]) -> Bool {
-  0 <= @start <= nodes.size and @patterns.size == nodes.size and every node in @start..nodes.size {
+  0 <= @start <= nodes.size and @places.size == nodes.size and every node in @start..nodes.size {
     if nodes[node] is :named(name, arguments) {
-      @patterns[node] is :node(same_name, parts)
+      part_at(@head, @places[node]) is some(:node(same_name, parts))
         and same_name == name
         and parts.size == arguments.size
-        and every at, argument in arguments { @has(argument, parts[at]) }
+        and every at, argument in arguments { @has(argument, :argument(@places[node], at)) }
     }
   }
 }
 
 spec fn Sources.locate(self, variables: Map<Text, Size>) -> Bool {
-  every name, node in variables { @has(node, :variable(name)) }
+  every name, node in variables { @has_variable(node, name) }
 }
 
 spec fn Sources.follow(self, earlier: Sources) -> Bool {
-  @start == earlier.start and earlier.patterns.is_prefix_of(@patterns)
+  @head == earlier.head and @start == earlier.start and earlier.places.is_prefix_of(@places)
 }
 
 // A value for each node.
@@ -66,12 +80,10 @@ proof fn common_case_solves(
   second: Sources,
   second_root: Size,
 ) {
-  require first.start == 0, first.describe(first_nodes), first_root < first_nodes.size
-  require second.start == first_nodes.size,
-    second.describe(nodes),
-    second.start <= second_root < nodes.size
-  require first_nodes.is_prefix_of(nodes)
-  claim if have_a_common_case(first.patterns[first_root], second.patterns[second_root]) {
+  require first.start == 0, first.describe(first_nodes), first.has(first_root, :root)
+  require second.start == first_nodes.size, second.describe(nodes), second.has(second_root, :root)
+  require first_nodes.is_prefix_of(nodes), first.places.is_prefix_of(second.places)
+  claim if have_a_common_case(first.head, second.head) {
     any solution: Solution {
       solution.solves(nodes) and solution.equates(first_root, second_root)
     }
@@ -80,8 +92,7 @@ proof fn common_case_solves(
   prove every common: Pattern {
     every first_parts: Parts {
       every second_parts: Parts {
-        if becomes(first.patterns[first_root], first_parts, common)
-            and becomes(second.patterns[second_root], second_parts, common) {
+        if becomes(first.head, first_parts, common) and becomes(second.head, second_parts, common) {
           any solution: Solution {
             solution.solves(nodes) and solution.equates(first_root, second_root)
           }
@@ -89,22 +100,47 @@ proof fn common_case_solves(
       }
     }
   } by {
-    replacing_gives(first.patterns[first_root], first_parts, common)
-    replacing_gives(second.patterns[second_root], second_parts, common)
-    found = Solution {
-      values: range_list(0, nodes.size).map(node => {
-        if node < second.start {
-          replaced(first.patterns[node], first_parts)
-        } else {
-          replaced(second.patterns[node], second_parts)
-        }
-      }),
-    }
-
-    prove every node in 0..second.start { found.explains(node, nodes[node]) }
-    prove every node in second.start..nodes.size { found.explains(node, nodes[node]) }
+    found = Solution { values: second.places.map(place => part_at(common, place) else common) }
+    case_explains(first, first_nodes, first_root, first_parts, common, found)
+    case_explains(second, nodes, second_root, second_parts, common, found)
     prove found.solves(nodes) and found.equates(first_root, second_root)
   }
+}
+
+// A head's nodes are explained by giving each what a case of that head has in its place.
+proof fn case_explains(
+  sources: Sources,
+  nodes: [Node],
+  root: Size,
+  parts: Parts,
+  common: Pattern,
+  found: Solution,
+) {
+  require sources.describe(nodes), sources.has(root, :root), becomes(sources.head, parts, common)
+  require nodes.size <= found.values.size
+  require every node, place in sources.places {
+    found.values[node] == (part_at(common, place) else common)
+  }
+
+  claim found.values[root] == common
+  claim every node in sources.start..nodes.size { found.explains(node, nodes[node]) }
+
+  prove every place: Place { becomes_at(sources.head, parts, common, place) } by {
+    each_place_becomes(sources.head, parts, common, place)
+  }
+}
+
+spec fn becomes_at(head: Pattern, parts: Parts, common: Pattern, place: Place) -> Bool {
+  if part_at(head, place) is some(part) {
+    part_at(common, place) is some(value) and becomes(part, parts, value)
+  }
+}
+
+proof fn each_place_becomes(head: Pattern, parts: Parts, common: Pattern, place: Place) {
+  require becomes(head, parts, common)
+  claim becomes_at(head, parts, common, place)
+
+  if place is :argument(outer, _) { each_place_becomes(head, parts, common, outer) }
 }
 
 spec fn size_of(pattern: Pattern) -> Int {
