@@ -23,6 +23,13 @@ pub spec fn fits(pattern: Pattern, bindings: Bindings, request: Request) -> Bool
   }
 }
 
+// Whether each of the pattern's variables is bound, and nothing else is.
+pub spec fn binds_just(pattern: Pattern, bindings: Bindings) -> Bool {
+  opaque
+
+  every name: Text { bindings.has(name) == pattern.mentions(name) }
+}
+
 // Whether some meaning for its variables makes the pattern into the request.
 pub spec fn matches(pattern: Pattern, request: Request) -> Bool {
   any bindings: Bindings { fits(pattern, bindings, request) }
@@ -34,10 +41,38 @@ pub spec fn share_a_request(first: Pattern, second: Pattern) -> Bool {
   }
 }
 
+// Whether the two requests are the same, other than where the pattern has a blank.
+spec fn differ_only_at_blanks(pattern: Pattern, first: Request, second: Request) -> Bool {
+  :node(_, arguments) = pattern else return pattern is :blank or first == second
+  first.name == second.name
+    and first.arguments.size == arguments.size
+    and second.arguments.size == arguments.size
+    and every at, argument in arguments {
+      differ_only_at_blanks(argument, first.arguments[at], second.arguments[at])
+    }
+}
+
+// Whatever is put in the places of a head's blanks, it still matches, with the same bindings.
+pub proof fn blanks_match_anything(
+  head: Pattern,
+  bindings: Bindings,
+  request: Request,
+  other: Request,
+) {
+  require fits(head, bindings, request), differ_only_at_blanks(head, request, other)
+  claim fits(head, bindings, other)
+
+  if head is :node(_, arguments) {
+    prove every at, argument in arguments { fits(argument, bindings, other.arguments[at]) } by {
+      blanks_match_anything(argument, bindings, request.arguments[at], other.arguments[at])
+    }
+  }
+}
+
 // Returns what the variables have to stand for to make the pattern into the request, or none if
 // nothing would.
 pub fn bindings_for(pattern: Pattern, request: Request) -> Bindings? {
-  claim if result is some(found) { fits(pattern, found, request) }
+  claim if result is some(found) { fits(pattern, found, request) and binds_just(pattern, found) }
   claim if result is none {
     every other: Bindings { not fits(pattern, other, request) }
   }
@@ -49,6 +84,12 @@ pub fn bindings_for(pattern: Pattern, request: Request) -> Bindings? {
 fn bind(pattern: Pattern, request: Request, edit bindings: Bindings) -> Bool {
   claim extends(bindings, old bindings)
   claim if result { fits(pattern, bindings, request) }
+  claim if result {
+    every name: Text {
+      bindings.has(name) == ((old bindings).has(name) or pattern.mentions(name))
+    }
+  }
+
   claim every other: Bindings {
     if extends(other, old bindings) and fits(pattern, other, request) {
       result and extends(other, bindings)

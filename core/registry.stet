@@ -1,7 +1,7 @@
 // A set of rules in which every request has at most one best match.
 
 import ./head_index { HeadIndex }
-import ./matching { Bindings, bindings_for, fits, matches, share_a_request }
+import ./matching { Bindings, bindings_for, binds_just, fits, matches, share_a_request }
 import ./overlap { common_request }
 import ./overlap_index { OverlapIndex }
 import ./pattern { Pattern }
@@ -133,6 +133,7 @@ pub fn Registry.choose(self, request: Request) -> Choice<Provider>? {
   claim (result is not none) == @has_match(request)
   claim if result is some(choice) {
     fits(choice.rule.head, choice.bindings, request)
+      and binds_just(choice.rule.head, choice.bindings)
       and @prefers(choice.rule, request)
       and choice.layer == 0
   }
@@ -142,6 +143,7 @@ pub fn Registry.choose(self, request: Request) -> Choice<Provider>? {
   for done, position in candidates {
     invariant if best is some(choice) {
       fits(choice.rule.head, choice.bindings, request)
+        and binds_just(choice.rule.head, choice.bindings)
         and any own in @rules { identical(own, choice.rule) }
     }
 

@@ -1,6 +1,6 @@
 // Registries in layers, where a higher one overrides those beneath it.
 
-import ./matching { fits }
+import ./matching { binds_just, fits }
 import ./registry { Choice, Registry }
 import ./request { Request }
 import ./search { Limits }
@@ -33,6 +33,7 @@ pub fn Stack.choose(self, request: Request) -> Choice<Provider>? {
   claim if result is some(choice) {
     choice.layer < @layers.size
       and fits(choice.rule.head, choice.bindings, request)
+      and binds_just(choice.rule.head, choice.bindings)
       and @layers[choice.layer].prefers(choice.rule, request)
       and every higher in choice.layer + 1..@layers.size { not @layers[higher].has_match(request) }
   }

@@ -1,6 +1,6 @@
 // Looks a request up in the layers of a stack, or in a lone registry as layer 0.
 
-import ./matching { Bindings, fits }
+import ./matching { Bindings, binds_just, fits }
 import ./registry { Choice, Registry }
 import ./request { Fingerprint, Request }
 import ./rule { Rule }
@@ -70,7 +70,9 @@ pub spec fn StackView.is_best(
 ) -> Bool {
   @is_highest(choice?.layer, request, beneath)
     and if choice is some(best) {
-      fits(best.rule.head, best.bindings, request) and @prefers(best.layer, best.rule, request)
+      fits(best.rule.head, best.bindings, request)
+        and binds_just(best.rule.head, best.bindings)
+        and @prefers(best.layer, best.rule, request)
     }
 }
 

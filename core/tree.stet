@@ -1,7 +1,7 @@
 // The answer to a request: which rule provides it, which provide that rule's premises, and so on.
 
 import graph { Graph }
-import ./matching { Bindings, fits }
+import ./matching { Bindings, binds_just, fits }
 import ./pattern { Pattern }
 import ./request { Request }
 import ./rule { Rule }
@@ -113,9 +113,10 @@ pub spec fn Step.uses_the_right_layers(
 pub spec fn Step.is_complete(self) -> Bool { @premises.size == @rule.premises.size }
 
 // Whether the rule's head is the step's request, and its premises are the requests of the steps
-// that they've been given, all with the same meanings for the variables.
+// that they've been given, all with the same meanings for the variables. Nothing else is bound.
 pub spec fn Step.follows_its_rule(self, steps: [Step<Provider>]) -> Bool {
   fits(@rule.head, @bindings, @request)
+    and binds_just(@rule.head, @bindings)
     and @premises.size <= @rule.premises.size
     and every at, position in @premises {
       position < steps.size and asks_for(@rule.premises[at], @bindings, steps[position].request)
