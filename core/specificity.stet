@@ -91,15 +91,7 @@ fn bind_parts(general: Pattern, specific: Pattern, edit parts: Map<Text, Pattern
       for at, argument in arguments {
         spec start = SpecMap.of(old parts)
 
-        invariant has_just(SpecMap.of(parts), start, arguments, at)
         invariant reuse_no_blank(arguments, at, SpecMap.of(parts), start)
-        invariant every other: Parts {
-          if extends(other, start)
-              and becomes(general, other, specific)
-              and reuses_no_blank(general, other, start) {
-            extends(other, SpecMap.of(parts))
-          }
-        }
 
         proof argument_reuses_no_blank(general, arguments, at, SpecMap.of(parts), start)
         if not bind_parts(argument, other_arguments[at], edit parts) { return false }

@@ -58,7 +58,6 @@ proof fn fit_becomes(pattern: Pattern, bindings: Bindings, request: Request, who
     prove every at, argument in arguments {
       becomes(argument, parts_for(bindings, whole), request.arguments[at].as_pattern())
     } by {
-      prove is_inside(request.arguments[at], request)
       fit_becomes(argument, bindings, request.arguments[at], whole)
     }
   }

@@ -103,6 +103,8 @@ proof fn common_case_solves(
     found = Solution { values: second.places.map(place => part_at(common, place) else common) }
     case_explains(first, first_nodes, first_root, first_parts, common, found)
     case_explains(second, nodes, second_root, second_parts, common, found)
+
+    // So `found` is the solution that's claimed to exist.
     prove found.solves(nodes) and found.equates(first_root, second_root)
   }
 }

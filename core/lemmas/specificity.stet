@@ -117,8 +117,6 @@ proof fn composing_gives_a_case(
 
     replacing_adds_no_blank(part, second)
   }
-
-  prove copies_no_blank(general, both)
 }
 
 proof fn becomes_in_one_go(
@@ -144,12 +142,6 @@ proof fn becomes_in_one_go(
       and middle is :node(_, middles)
       and specific is :node(_, others) {
     prove every at, argument in arguments { becomes(argument, both, others[at]) } by {
-      prove every name: Text {
-        if argument.mentions(name) and not general.repeats(name) {
-          facing(general, name, specific) == facing(argument, name, others[at])
-        }
-      }
-
       becomes_in_one_go(argument, first, middles[at], second, others[at], both)
     }
   }
