@@ -53,6 +53,41 @@ as `?item`, and each variable in a premise has to be in the head.
 `Pair(Int, ?b)` and `Pair(?a, Int)` can't be in the same registry. Once a rule is chosen, a less
 specific one is never tried in its place.
 
+## Blanks
+In a head, `?_` is a *blank*. It matches any one part of a request, however large, and binds
+nothing. A head can have any number of them, at any depth, or be a blank alone.
+
+```stet
+import local/providers { Registry, Request, Rule }
+
+type Service = keys | text
+
+fn main() {
+  var registry = Registry<Service>.new()
+  registry.add(Rule.parse(Service.keys, "Keys(Map(?k, ?_), ?_)", ["Show(?k)"]))
+  registry.add(Rule.parse(Service.text, "Show(Text)"))
+
+  tree = registry.resolve(Request.parse("Keys(Map(Text, Socket), Sorted)"))
+  Console.print(tree.outline())
+  Console.print("{tree.steps[tree.root].bindings}")
+}
+```
+```
+Keys(Map(Text, Socket), Sorted) by keys
+  Show(Text) by text
+Map { "k": Text }
+```
+
+When heads are compared, each blank counts as a variable that's used nowhere else. So `Pair(?a, ?a)`
+is more specific than `Pair(?_, ?_)`, which can't be in the same registry as `Pair(?a, ?b)`.
+
+A rule with a blank in a premise fails with `InvalidRule.blank_in_premise`. That's reported after
+nesting that's too deep, and ahead of a variable that the head lacks. A blank in a request, or with
+arguments, is a `SyntaxError`.
+
+In code, a blank is `Pattern.blank`. In text, only the exact spelling `?_` is one: `_` is a name,
+and `?_a` and `?"_"` are variables. The last is how `Pattern.variable("_")` is printed.
+
 ## Layers
 To replace or wrap a provider, put another registry on top of the one that has it.
 
@@ -174,13 +209,15 @@ Two kinds of head are tried one by one, so thousands of them take seconds:
 - in choosing a rule, those that only differ after their first 256 names and variables.
 
 ## What's proved
-One head is *more specific* than another if replacing the other's variables can give it, but not the
-other way around.
+One head is *more specific* than another if replacing the other's variables and blanks can give it,
+but not the other way around. A repeated variable can't be replaced by a part that has a blank,
+since two blanks needn't match the same thing.
 
 - **Matching.** A head matches a request exactly when its variables can each stand for one thing
-  that makes the head into the request.
-- **Rules.** `Rule.new` keeps what it's given. Each variable in a premise is in the head, so a
-  premise can always be filled in.
+  that makes the head into the request, whatever that has in the places of the head's blanks.
+- **Bindings.** A choice or a step has a binding for each of its head's variables, and no others.
+- **Rules.** `Rule.new` keeps what it's given. No premise has a blank, and each variable in a
+  premise is in the head, so a premise can always be filled in.
 - **Adding.** A head is refused if it shares a request with one in the registry and neither is more
   specific, so no registry has such a pair. A refusal names a head in the registry, and neither of
   the two is more specific. No earlier head is ambiguous with the new one, and the registry is left
@@ -224,10 +261,11 @@ would panic rather than be returned.
 **Only tested:** that those checks always pass, that a tree has no step which your request doesn't
 need, which of several problems is reported, that a chain doesn't repeat a step before its end, that
 a top layer which matches none of the requests leaves the whole tree or failure as it was, the limit
-on nesting, reading (including `^`) and printing, and speed. The first five are checked with a plain
-model in tests/model.tests, on all graphs of three requests and on random registries and stacks.
-Those include heads that are longer than the 256 symbols which are indexed for choosing, and
-searches that meet each limit. Messages, and the turn that they show, are checked against drawn
+on nesting, reading (including `^` and `?_`) and printing, and speed. The first five are checked
+with a plain model in tests/model.tests, on all graphs of three requests and on random registries
+and stacks. Those include heads that have blanks or are longer than the 256 symbols which are
+indexed for choosing, and searches that meet each limit. The model also checks that a blank is
+ranked as a new variable would be. Messages, and the turn that they show, are checked against drawn
 chains in tests/message_model.tests. Every character is printed and read back in
 tests/printing.tests. The scripts in test/ time large inputs, large and tall stacks, and adding
 families of heads with drawn shapes, and print trees that are a million levels deep.
