@@ -213,15 +213,16 @@ One head is *more specific* than another if replacing the other's variables and 
 but not the other way around. A repeated variable can't be replaced by a part that has a blank,
 since two blanks needn't match the same thing.
 
-- **Matching.** A head matches a request exactly when its variables can each stand for one thing
-  that makes the head into the request, whatever that has in the places of the head's blanks.
+- **Matching.** A head matches a request exactly when filling in its variables and blanks can give
+  that request. A variable stands for the same thing in each place, and each blank for anything.
 - **Bindings.** A choice or a step has a binding for each of its head's variables, and no others.
-- **Rules.** `Rule.new` keeps what it's given. No premise has a blank, and each variable in a
-  premise is in the head, so a premise can always be filled in.
+- **Rules.** A rule that `Rule.new` accepts has just what you gave it. No premise has a blank, and
+  each variable in a premise is in the head, so a premise can always be filled in. That every valid
+  rule is accepted is only tested.
 - **Adding.** A head is refused if it shares a request with one in the registry and neither is more
-  specific, so no registry has such a pair. A refusal names a head in the registry, and neither of
-  the two is more specific. No earlier head is ambiguous with the new one, and the registry is left
-  as it was. An accepted rule goes last, and the others are kept.
+  specific, so no registry has such a pair. A refusal names the earliest head that conflicts in that
+  way, though that the two share a request is only checked on every call. A refusal leaves the
+  registry as it was. An accepted rule goes last, and the others are kept.
 - **Choosing.** A rule is chosen if any matches, and it's more specific than each other one that
   does. That holds for heads of any length, and whatever order they were added in.
 - **Stacking.** A new stack has the old one's layers, and then the new registry. A stack chooses a
@@ -232,14 +233,14 @@ since two blanks needn't match the same thing.
   step for just what it asks for, with the same meanings for the variables. The root and each
   premise get the highest layer with a match, among those that they may look in. The tree is within
   both limits.
-- **A failure,** from either. Its chain starts at your request, and each link is a premise of the
-  most specific rule for the one before, in that one's layer. Each layer that it gives is the
-  highest with a match where that link may look. Its reason and `beneath` are true of the last, as
-  described above. For `:too_many`, your request really does lead to that many other steps.
-- **A failure's message.** An `Unresolved`'s message is at most 14,000 bytes. It's printed from a
-  division of the chain that has every place once, in order. Which requests it shows, and the text
-  for each part, are only tested.
-- **Resolving always ends.**
+- **A failure,** from either. Its chain starts at your request, and each later request is a premise
+  of the rule for the one before. Those rules and their layers are the ones that a tree would use.
+  Its `reason` and `beneath` are true of the last request. For `:too_many`, your request really does
+  lead to that many other steps. Its `turn` is only tested.
+- **A failure's message.** An `Unresolved`'s message is at most 14,000 bytes. Dividing the chain
+  into requests to show and runs to leave out keeps every place once, in order. That the message
+  then prints all of those, and shows the right requests, is only tested.
+- **Resolving always ends,** though nothing limits the memory that it takes.
 
 Where those proofs stop:
 - Two requests count as equal if their SHA-256 fingerprints are. What's proved of overlaps and of
@@ -258,14 +259,20 @@ would panic rather than be returned.
 - When heads are accepted because only an infinite request could match both, that's really so.
 - When a forbidden cycle was hidden behind a permitted one, the cycle that's reported is real.
 
-**Only tested:** that those checks always pass, that a tree has no step which your request doesn't
-need, which of several problems is reported, that a chain doesn't repeat a step before its end, that
-a top layer which matches none of the requests leaves the whole tree or failure as it was, the limit
-on nesting, reading (including `^` and `?_`) and printing, and speed. The first five are checked
-with a plain model in tests/model.tests, on all graphs of three requests and on random registries
-and stacks. Those include heads that have blanks or are longer than the 256 symbols which are
-indexed for choosing, and searches that meet each limit. The model also checks that a blank is
-ranked as a new variable would be. Messages, and the turn that they show, are checked against drawn
-chains in tests/message_model.tests. Every character is printed and read back in
-tests/printing.tests. The scripts in test/ time large inputs, large and tall stacks, and adding
-families of heads with drawn shapes, and print trees that are a million levels deep.
+**Only tested.** tests/model.tests compares the package with a plain model, on all graphs of three
+requests with up to two different premises each, and on random registries and stacks. Those include
+blanks, heads of more than 256 names and variables, and searches that meet each limit. It tests:
+- that the checks above always pass;
+- that a tree has no step which your request doesn't need;
+- which of several problems is reported;
+- that a chain doesn't repeat a step before its end;
+- that a top layer which matches none of the requests leaves the whole tree or failure as it was;
+- that a blank is ranked as a new variable would be.
+
+These are only tested too:
+- **Reading and printing,** including outlines and the limit on nesting. The proofs start from the
+  rule that `Rule.parse` returns, so they don't cover how it takes `^`, `?_` or `permits_cycles`.
+  tests/printing.tests prints every character and reads it back, and tests/message_model.tests
+  checks messages and their turns on random chains.
+- **Speed.** The scripts in test/ time large inputs, large and tall stacks, and adding heads of
+  random shapes. They also print trees that are a million levels deep.
