@@ -51,3 +51,56 @@ All of it was through callers that aren't committed.
 - A function as a provider, adding to a registry after it's stacked, and a thousand tasks that each
   put a layer on one stack.
 - The two slow kinds of head, which take seconds for thousands, as README.md says.
+
+## 2027-01-08, at a5d097c
+A second review of the same code, which looked where the first didn't. It found one more bug about
+speed, and no wrong answer or panic. The first review's bug and questions are still open.
+
+### Bug: 20,000 rules with blanks or variables can take a minute and a half to resolve
+**Input.** An environment has 16 flags. Each service needs some of them on, doesn't care about the
+rest, and needs the service before it. Each head ends in its own service's name, so none overlaps
+another. None repeats a variable or has more than 19 names and blanks, so these are neither of
+README.md's two slow kinds.
+
+```stet
+all_on = List.filled(16, "On").join(", ")
+var registry = Registry<Int>.new()
+for n in 0..20_000 {
+  flags = List.filled_by(16, bit => if (n >> bit) % 2 == 1 { "On" } else { "?_" }).join(", ")
+  needs: List<Text> = if n == 0 { [] } else { ["Make(Env({all_on}), S{n - 1})"] }
+  registry.add(Rule.parse(n, "Make(Env({flags}), S{n})", needs))
+}
+
+tree = registry.resolve(Request.parse("Make(Env({all_on}), S19999)"))
+```
+
+**Right answer.** The tree, in well under a second. README.md says that "100,000 rules are added and
+resolved in about half a second". With the two arguments swapped, as in `Make(S7, Env(…))`, the same
+rules are resolved in 0.15 s.
+
+**What it did.** The tree was right, but `resolve` took 92 s in a release build, and 97 s from
+another caller. Twice the rules take about four times as long. Adding them took just 0.13 s, so this
+isn't the first review's bug. These are the times for `resolve`, with a step for each rule.
+
+| Rules | Flags | `Make(Env(…), Sn)` | `Make(Sn, Env(…))` |
+|-|-|-|-|
+| 5,000 | 16 | 6.5 s | 0.03 s |
+| 10,000 | 16 | 27 s | 0.09 s |
+| 20,000 | 16 | 97 s | 0.15 s |
+| 10,000 | 16, with a variable for each blank, and a tree of 14 levels | 24 s | 0.06 s |
+| 100,000 | 10 | 6.7 s | 0.6 s |
+| 10,000 | 30, of which each service needs three at random | 14 s | 0.1 s |
+| 100,000 | 30, likewise | 180 s | 1.1 s |
+
+### What was tried, and was right
+All of it was through callers that aren't committed.
+- 60,000 random graphs of 4 to 150 requests, in up to three layers with `^`, against a new checker
+  in Python. It checked which are refused, the order of steps, outlines, chains and messages. That
+  includes the whole chain and message of 367 cycles that were hidden behind a permitted one.
+- Providers that are a `unique` type, NaN or none, and both limits at the largest `Size`.
+- Copying, comparing and hashing a pattern a million levels deep, and using it after it's refused.
+- Comparing two failures whose requests have doubled a thousand times, and leaving one uncaught.
+- Changing a stack through a choice's rule, which only changes the copy, and a request through its
+  `arguments`, which doesn't compile.
+- A thousand rules that all need each other, a row of 100,000 names passed along 100,000 steps, and
+  10,000 refusals by a registry of 100,000 rules. Each took under half a second.
