@@ -13,9 +13,9 @@ import ./matching { matches, share_a_request }
 import ./pattern { Pattern }
 import ./request { Request }
 
-part lemmas/overlap_index
+part lemmas/place_index
 
-pub type OverlapIndex { all: BitSet, root: Place }
+pub type PlaceIndex { all: BitSet, root: Place }
 
 // What the heads have at one place. `named` is by the name and its number of arguments.
 type Place { variables: IdSet = :few([]), named: Map<(Text, Size), Named> = Map() }
@@ -24,13 +24,13 @@ type Place { variables: IdSet = :few([]), named: Map<(Text, Size), Named> = Map(
 type Named { ids: IdSet = :few([]), arguments: List<Place> }
 
 // Whether the head has been added under this id.
-pub spec fn OverlapIndex.holds(self, head: Pattern, id: Size) -> Bool {
+pub spec fn PlaceIndex.holds(self, head: Pattern, id: Size) -> Bool {
   @all.has(id) and holds(@root, head, id)
 }
 
-pub fn OverlapIndex.new() -> OverlapIndex { OverlapIndex { all: BitSet(), root: Place {} } }
+pub fn PlaceIndex.new() -> PlaceIndex { PlaceIndex { all: BitSet(), root: Place {} } }
 
-pub fn OverlapIndex.add(edit self, head: Pattern, id: Size) {
+pub fn PlaceIndex.add(edit self, head: Pattern, id: Size) {
   claim @holds(head, id)
   claim every other: Pattern {
     every other_id: Size {
@@ -64,7 +64,7 @@ fn add_at(edit place: Place, pattern: Pattern, id: Size) {
 }
 
 // Returns the ids of the heads that may overlap this one, in increasing order.
-pub fn OverlapIndex.may_overlap(self, head: Pattern) -> List<Size> {
+pub fn PlaceIndex.may_overlap(self, head: Pattern) -> List<Size> {
   claim result.is_sorted()
   claim every other: Pattern {
     every id: Size {

@@ -1,8 +1,8 @@
 import ./matching { bindings_for }
 import ./small_world
 
-fn index_of(heads: [Pattern]) -> HeadIndex {
-  var index = HeadIndex()
+fn index_of(heads: [Pattern]) -> HeadTrie {
+  var index = HeadTrie()
   for id, head in heads { index.add(head, id) }
   index
 }

@@ -9,7 +9,7 @@ import ./matching { Bindings, fits, matches }
 import ./pattern { Pattern }
 import ./request { Request }
 
-part lemmas/head_index
+part lemmas/head_trie
 
 // Only this many of a head's symbols are indexed, which bounds the search's recursion.
 const max_symbols = 256
@@ -21,7 +21,7 @@ type Symbol = variable | named(Text, Size)
 type Branch { heads: List<Size> = [], next: Map<Symbol, Size> = Map() }
 
 // The first branch is the root.
-pub type HeadIndex { branches: List<Branch> }
+pub type HeadTrie { branches: List<Branch> }
   claim @branches.size > 0
   // A branch only leads to later ones, which is why the search ends.
   claim every at, branch in @branches {
@@ -29,13 +29,13 @@ pub type HeadIndex { branches: List<Branch> }
   }
 
 // Whether the head has been added under this id.
-pub spec fn HeadIndex.holds(self, head: Pattern, id: Size) -> Bool {
+pub spec fn HeadTrie.holds(self, head: Pattern, id: Size) -> Bool {
   leads_to(@branches, 0, spelling(head), id)
 }
 
-pub fn HeadIndex.new() -> HeadIndex { HeadIndex { branches: [Branch {}] } }
+pub fn HeadTrie.new() -> HeadTrie { HeadTrie { branches: [Branch {}] } }
 
-pub fn HeadIndex.add(edit self, head: Pattern, id: Size) {
+pub fn HeadTrie.add(edit self, head: Pattern, id: Size) {
   claim @holds(head, id)
   claim every other: Pattern {
     every other_id: Size {
@@ -65,7 +65,7 @@ pub fn HeadIndex.add(edit self, head: Pattern, id: Size) {
 }
 
 // Returns the ids of the heads that may match the request.
-pub fn HeadIndex.may_match(self, request: Request) -> List<Size> {
+pub fn HeadTrie.may_match(self, request: Request) -> List<Size> {
   claim every head: Pattern {
     every id: Size {
       if @holds(head, id) and matches(head, request) { result.has(id) }
@@ -79,7 +79,7 @@ pub fn HeadIndex.may_match(self, request: Request) -> List<Size> {
 
 // `unread` has the parts of the request that are left, with the next one last. It's put back as it
 // was. A request may be too large to list its symbols, so it's only opened as far as the trie goes.
-fn HeadIndex.find_matches(self, branch: Size, edit unread: List<Request>, edit found: List<Size>) {
+fn HeadTrie.find_matches(self, branch: Size, edit unread: List<Request>, edit found: List<Size>) {
   claim terminates
   claim identical(unread, old unread)
   claim every id in old found { found.has(id) }

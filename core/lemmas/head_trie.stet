@@ -1,6 +1,6 @@
 // Why the index never leaves out a head that fits.
 
-part of head_index
+part of head_trie
 
 // Symbols that a claim can range over, however many there are.
 spec data Word { symbols: List<Symbol> }

@@ -1,6 +1,6 @@
 // Why the index never leaves out a head that overlaps.
 
-part of overlap_index
+part of place_index
 
 // Whether each part of the pattern is recorded under this id, at the place where it stands.
 spec fn holds(place: Place, pattern: Pattern, id: Size) -> Bool {

@@ -1,8 +1,8 @@
 import ./overlap { common_request }
 import ./small_world
 
-fn index_of(heads: [Pattern]) -> OverlapIndex {
-  var index = OverlapIndex()
+fn index_of(heads: [Pattern]) -> PlaceIndex {
+  var index = PlaceIndex()
   for id, head in heads { index.add(head, id) }
   index
 }
