@@ -1,9 +1,5 @@
-// Finds the few heads that are worth trying for a request, so that choosing a rule doesn't have to
-// look at them all.
-//
-// It's a trie of the heads' symbols, read from left to right (a discrimination tree). It treats all
-// variables and blanks alike, so it may offer a head that doesn't fit, but it never leaves out one
-// that does.
+// Finds the heads that may match a request, by a trie of their symbols, read from left to right (a
+// discrimination tree).
 
 import ./matching { Bindings, fits, matches }
 import ./pattern { Pattern }
@@ -64,44 +60,66 @@ pub fn HeadTrie.add(edit self, head: Pattern, id: Size) {
   proof path_leads(@branches, 0, symbols.first_items(max_symbols), branch, symbols, id)
 }
 
-// Returns the ids of the heads that may match the request.
-pub fn HeadTrie.may_match(self, request: Request) -> List<Size> {
-  claim every head: Pattern {
-    every id: Size {
-      if @holds(head, id) and matches(head, request) { result.has(id) }
+// Returns the ids of the heads that may match the request, or none if that takes too many forks. A
+// fork is each way on from a branch after the first, or each head at one after the first.
+pub fn HeadTrie.search(self, request: Request, max_forks: Size) -> List<Size>? {
+  claim if result is some(found) {
+    every head: Pattern {
+      every id: Size {
+        if @holds(head, id) and matches(head, request) { found.has(id) }
+      }
     }
   }
 
-  var unread: List<Request> = [request], found = List<Size>()
-  @find_matches(0, edit unread, edit found)
+  var unread: List<Request> = [request], found = List<Size>(), forks = Forks { left: max_forks }
+  @find_matches(0, edit unread, edit found, edit forks) catch OutOfForks(_) { return none }
   found
+}
+
+type Forks { left: Size }
+type OutOfForks {}
+
+fn Forks.spend(edit self, ways: Size) {
+  if ways - 1 > @left { fail OutOfForks {} }
+  if ways > 1 { @left -= ways - 1 }
 }
 
 // `unread` has the parts of the request that are left, with the next one last. It's put back as it
 // was. A request may be too large to list its symbols, so it's only opened as far as the trie goes.
-fn HeadTrie.find_matches(self, branch: Size, edit unread: List<Request>, edit found: List<Size>) {
+fn HeadTrie.find_matches(
+  self,
+  branch: Size,
+  edit unread: List<Request>,
+  edit found: List<Size>,
+  edit forks: Forks,
+) {
   claim terminates
-  claim identical(unread, old unread)
+  claim if succeeds { identical(unread, old unread) }
   claim every id in old found { found.has(id) }
   claim every id: Size {
-    if is_offered(@branches, branch, (old unread).reversed(), id) { found.has(id) }
+    if succeeds and is_offered(@branches, branch, (old unread).reversed(), id) { found.has(id) }
   }
 
   decreases @branches.size - branch
 
   Branch { heads, next } = @branches[branch]
+  forks.spend(heads.size)
   found.extend(heads)
   part = unread.pop() else return
   spec later = unread.reversed()
   prove identical((old unread).reversed(), [part] + later)
 
+  by_variable = next.get(:variable)
+  by_name = next.get(:named(part.name, part.arguments.size))
+  forks.spend(Int(by_variable is not none) + Int(by_name is not none))
+
   // allow(deep-input): each call goes down the trie, which has at most max_symbols levels.
-  if next.get(:variable) is some(child) { @find_matches(child, edit unread, edit found) }
-  if next.get(:named(part.name, part.arguments.size)) is some(child) {
+  if by_variable is some(child) { @find_matches(child, edit unread, edit found, edit forks) }
+  if by_name is some(child) {
     size_before = unread.size
     for argument in reverse part.arguments { unread.push(argument) }
     prove identical(unread.reversed(), part.arguments.value + later)
-    @find_matches(child, edit unread, edit found)
+    @find_matches(child, edit unread, edit found, edit forks)
     unread.truncate(size_before)
   }
 

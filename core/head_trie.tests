@@ -13,7 +13,7 @@ test "among all small heads, it offers just those that fit if variables needn't 
   index = index_of(heads)
   ids = List<Size>.filled_by(heads.size, id => id)
   for request in small_world.requests(3) {
-    expect index.may_match(request).sorted()
+    expect index.search(request, max_forks: heads.size)?.sorted()
       == ids.filter(id => bindings_for(loose_heads[id], request) is not none)
   }
 }
@@ -22,5 +22,12 @@ test "a head is still offered if it's longer than what's indexed" {
   count = each(253, 254, 255, 256, 50_000)
   start = "T({"A, ".repeat(count)}"
   index = index_of([Pattern.parse("{start}B)"), Pattern.parse("{start}C)")])
-  expect index.may_match(Request.parse("{start}C)")).has(1)
+  expect index.search(Request.parse("{start}C)"), max_forks: 1)?.has(1) == true
+}
+
+test "it gives up once it would fork too often" {
+  texts: List<Str> = each(["P(A, A)", "P(A, ?_)", "P(?_, ?_)"], ["P(?a, ?a)", "P(?a, ?b)", "?_"])
+  index = index_of(texts.map(text => Pattern.parse(text)))
+  expect index.search(Request.parse("P(A, A)"), max_forks: 2)?.sorted() == [0, 1, 2]
+  expect index.search(Request.parse("P(A, A)"), max_forks: 1) is none
 }

@@ -2,35 +2,51 @@
 
 import bitset { BitSet }
 
-// A BitSet takes a bit for every id up to its largest, which is too much for each rare name.
-pub type IdSet = few(List<Size>) | many(BitSet)
+pub type IdSet { pub readonly size: Size, ids: Ids }
+  claim if @ids is :few(list) { list.is_sorted() }
 
-pub spec fn IdSet.has(self, id: Size) -> Bool {
-  match self {
-    :few(ids) => ids.has(id)
+// A BitSet takes a bit for every id up to its largest, which is too much for each rare name.
+type Ids = few(List<Size>) | many(BitSet)
+
+pub fn IdSet.new() -> IdSet { IdSet { size: 0, ids: :few([]) } }
+
+pub fn IdSet.has(self, id: Size) -> Bool {
+  match @ids {
+    :few(list) => list.get(list.partition_point(other => other < id)) == id
     :many(bits) => bits.has(id)
   }
 }
 
+// Adds an id that the set doesn't have yet.
 pub fn IdSet.add(edit self, id: Size) {
   claim every other: Size { @has(other) == ((old self).has(other) or other == id) }
 
-  match edit self {
+  @size += 1
+  match edit @ids {
     :many(bits) => bits.add(id)
-    :few(ids) => {
-      ids.push(id)
+    :few(list) => {
+      list.insert(list.partition_point(other => other < id), id)
 
       // The list is now larger than the bits would be, by enough to show that it's growing.
-      if ids.size > id / 64 + 64 { self = :many(BitSet.of(ids)) }
+      if list.size > id / 64 + 64 { @ids = :many(BitSet.of(list)) }
     }
+  }
+}
+
+pub fn IdSet.list(self) -> List<Size> {
+  claim every id: Size { result.has(id) == @has(id) }
+
+  match @ids {
+    :few(list) => list
+    :many(bits) => bits.list()
   }
 }
 
 pub fn IdSet.bits(self) -> BitSet {
   claim every id: Size { result.has(id) == @has(id) }
 
-  match self {
-    :few(ids) => BitSet.of(ids)
+  match @ids {
+    :few(list) => BitSet.of(list)
     :many(bits) => bits
   }
 }

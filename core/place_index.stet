@@ -1,34 +1,33 @@
-// Finds the few heads that a new one may overlap, so that it isn't compared with all the others.
+// Finds the heads that agree with a term, by the names that they have in each place.
 //
 // For each place in a head, it knows which heads have each name there, and which have a variable (a
-// path index). A search intersects those sets, 64 heads at a time, and ignores the places where the
-// new head has a variable. A trie would have to walk past all that the other heads have there.
-//
-// It treats all variables and blanks alike, so it may offer a head that doesn't overlap, but it
-// never leaves out one that does.
+// path index). A search can start from the term's rarest name, wherever that is. If none is rare,
+// it intersects the sets for all of them, 64 heads at a time.
 
 import bitset { BitSet }
 import ./id_set { IdSet }
-import ./matching { matches, share_a_request }
 import ./pattern { Pattern }
-import ./request { Request }
+import ./term { Term, agree }
 
 part lemmas/place_index
 
-pub type PlaceIndex { all: BitSet, root: Place }
+// Once a shortlist is this short, it isn't worth looking for a rarer name.
+const short_enough = 8
+
+pub type PlaceIndex { all: IdSet, root: Place }
 
 // What the heads have at one place. `named` is by the name and its number of arguments.
-type Place { variables: IdSet = :few([]), named: Map<(Text, Size), Named> = Map() }
+type Place { variables: IdSet = IdSet(), named: Map<(Text, Size), Named> = Map() }
 
 // The heads that have one name at a place, and a place for each of its arguments.
-type Named { ids: IdSet = :few([]), arguments: List<Place> }
+type Named { ids: IdSet = IdSet(), arguments: List<Place> }
 
 // Whether the head has been added under this id.
 pub spec fn PlaceIndex.holds(self, head: Pattern, id: Size) -> Bool {
   @all.has(id) and holds(@root, head, id)
 }
 
-pub fn PlaceIndex.new() -> PlaceIndex { PlaceIndex { all: BitSet(), root: Place {} } }
+pub fn PlaceIndex.new() -> PlaceIndex { PlaceIndex { all: IdSet(), root: Place {} } }
 
 pub fn PlaceIndex.add(edit self, head: Pattern, id: Size) {
   claim @holds(head, id)
@@ -63,43 +62,75 @@ fn add_at(edit place: Place, pattern: Pattern, id: Size) {
   }
 }
 
-// Returns the ids of the heads that may overlap this one, in increasing order.
-pub fn PlaceIndex.may_overlap(self, head: Pattern) -> List<Size> {
-  claim result.is_sorted()
-  claim every other: Pattern {
-    every id: Size {
-      if @holds(other, id) and share_a_request(other, head) { result.has(id) }
-    }
-  }
+// Checking this many heads one by one takes about as long as intersecting the sets.
+pub fn PlaceIndex.max_shortlist(self) -> Size { short_enough + @all.size / 512 }
 
-  (overlaps_at(@root, head) else @all).list()
+// Returns the heads that the term's rarest name doesn't rule out, or none if they're too many.
+pub fn PlaceIndex.shortlist<T: Term>(self, term: T) -> List<Size>? {
+  shortlist_at(@root, term, @max_shortlist())
 }
 
-// Returns the heads whose part at this place may overlap the pattern, or none if any would.
-fn overlaps_at(place: Place, pattern: Pattern) -> BitSet? {
+fn shortlist_at<T: Term>(place: Place, term: T, max_size: Int) -> List<Size>? {
+  name = try term.known_name()
+  var room = max_size - place.variables.size
+  if room < 0 { return none }
+  named = place.named.get((name, term.children().size)) else return place.variables.list()
+  var best = if named.ids.size <= room { some(named.ids.list()) } else { none }
+  for at, argument in term.children() {
+    if best is some(ids) {
+      if ids.size <= short_enough { break }
+      room = ids.size - 1
+    }
+
+    best = shortlist_at(named.arguments[at], argument, room) else continue
+  }
+
+  (try best) + place.variables.list()
+}
+
+// Returns the ids of the heads that agree with the term, out of the shortlist if there is one.
+pub fn PlaceIndex.search<T: Term>(self, term: T, take shortlist: List<Size>?) -> List<Size> {
+  if take shortlist is some(ids) { return sift(@root, term, ids) }
+  intersect(@root, term)?.list() else @all.list()
+}
+
+// Returns those of the heads whose part at this place agrees with the term.
+fn sift<T: Term>(place: Place, term: T, take ids: List<Size>) -> List<Size> {
+  name = term.known_name() else return ids
+  with_variable = ids.filter(id => place.variables.has(id))
+  named = place.named.get((name, term.children().size)) else return with_variable
+  ids.retain(id => named.ids.has(id))
+  for at, argument in term.children() {
+    if ids.is_empty() { break }
+    ids = sift(named.arguments[at], argument, ids)
+  }
+
+  ids + with_variable
+}
+
+// Returns the heads whose part at this place agrees with the term, or none if any would.
+fn intersect<T: Term>(place: Place, term: T) -> BitSet? {
   claim if result is some(found) {
-    every other: Pattern {
+    every head: Pattern {
       every id: Size {
-        if holds(place, other, id) and agree(other, pattern) { found.has(id) }
+        if holds(place, head, id) and agree(head, term) { found.has(id) }
       }
     }
   }
 
-  :node(name, arguments) = pattern else return none
-  named = place.named.get((name, arguments.size)) else return place.variables.bits()
+  name = try term.known_name()
+  named = place.named.get((name, term.children().size)) else return place.variables.bits()
   var shared: BitSet? = none
-  for at, argument in arguments {
+  for at, argument in term.children() {
     invariant if shared is some(found) {
-      every other: Pattern {
+      every head: Pattern {
         every id: Size {
-          if other is :node(_, _) and holds(place, other, id) and agree(other, pattern) {
-            found.has(id)
-          }
+          if head is :node(_, _) and holds(place, head, id) and agree(head, term) { found.has(id) }
         }
       }
     }
 
-    var kept = overlaps_at(named.arguments[at], argument) else continue
+    var kept = intersect(named.arguments[at], argument) else continue
     if shared is some(earlier) { kept.retain_all(earlier) }
     shared = kept
   }

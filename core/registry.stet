@@ -1,9 +1,8 @@
 // A set of rules in which every request has at most one best match.
 
-import ./head_trie { HeadTrie }
+import ./head_index { HeadIndex }
 import ./matching { Bindings, bindings_for, binds_just, fits, matches, share_a_request }
 import ./overlap { common_request }
-import ./place_index { PlaceIndex }
 import ./pattern { Pattern }
 import ./request { Request }
 import ./rule { Rule }
@@ -16,15 +15,13 @@ import ./unresolved { Unresolved }
 // Of any two heads that match one request, one is strictly more specific.
 pub type Registry<Provider: Owned> {
   pub readonly rules: List<Frozen<Rule<Provider>>>,
-  // The ids in both indexes are positions in `rules`.
-  trie: HeadTrie,
-  places: PlaceIndex,
+  // Its ids are positions in `rules`.
+  heads: HeadIndex,
 }
   claim every later, rule in @rules {
     every earlier in 0..later { not are_ambiguous(@rules[earlier].head, rule.head) }
   }
-  claim every at, rule in @rules { @trie.holds(rule.head, at) }
-  claim every at, rule in @rules { @places.holds(rule.head, at) }
+  claim every at, rule in @rules { @heads.holds(rule.head, at) }
 
 // Whether some request matches both heads, and neither is strictly more specific.
 pub spec fn are_ambiguous(first: Pattern, second: Pattern) -> Bool {
@@ -56,7 +53,7 @@ pub data Choice<Provider: Owned> {
 pub fn Registry.new() -> Registry<Provider> {
   claim result.rules.is_empty()
 
-  Registry { rules: [], trie: HeadTrie(), places: PlaceIndex() }
+  Registry { rules: [], heads: HeadIndex() }
 }
 
 // Adds a rule. If it's refused, the registry is left as it was.
@@ -85,7 +82,7 @@ pub fn Registry.add(edit self, take rule: Rule<Provider>) fails Overlap {
       }
   }
 
-  candidates = @places.may_overlap(rule.head)
+  candidates = @heads.may_overlap(rule.head)
   for done, position in candidates {
     invariant every tried in candidates[..done] {
       tried < @rules.size and not are_ambiguous(@rules[tried].head, rule.head)
@@ -97,8 +94,7 @@ pub fn Registry.add(edit self, take rule: Rule<Provider>) fails Overlap {
     }
   }
 
-  @trie.add(rule.head, @rules.size)
-  @places.add(rule.head, @rules.size)
+  @heads.add(rule.head, @rules.size)
   @rules.push(Frozen.of(rule))
 }
 
@@ -139,7 +135,7 @@ pub fn Registry.choose(self, request: Request) -> Choice<Provider>? {
   }
 
   var best: Choice<Provider>? = none
-  candidates = @trie.may_match(request)
+  candidates = @heads.may_match(request)
   for done, position in candidates {
     invariant if best is some(choice) {
       fits(choice.rule.head, choice.bindings, request)
