@@ -13,12 +13,10 @@ import ./matching { matches, share_a_request }
 import ./pattern { Pattern }
 import ./place_index { PlaceIndex }
 import ./request { Request }
+import ./term { Term, agree }
 
 // A search of the trie that forks this often is still about as quick as any.
 const few_forks = 4
-
-// A fork takes about as long as checking this many heads against the places.
-const heads_per_fork = 4
 
 pub type HeadIndex { trie: HeadTrie, places: PlaceIndex }
 
@@ -49,13 +47,7 @@ pub fn HeadIndex.may_match(self, request: Request) -> List<Size> {
     }
   }
 
-  if @trie.search(request, few_forks) is some(found) { return found }
-
-  // The trie gets another try, for about as long as the places would take.
-  shortlist = @places.shortlist(request)
-  max_forks = (shortlist?.size else @places.max_shortlist()) / heads_per_fork
-  if max_forks > few_forks and @trie.search(request, max_forks) is some(found) { return found }
-  @places.search(request, shortlist)
+  @search(request, heads_per_fork: 1)
 }
 
 // Returns the ids of the heads that may overlap this one, in increasing order.
@@ -67,5 +59,23 @@ pub fn HeadIndex.may_overlap(self, head: Pattern) -> List<Size> {
     }
   }
 
-  @places.search(head, @places.shortlist(head)).sorted()
+  // A head's variables and blanks make more work for the trie, and less for the places.
+  @search(head, heads_per_fork: 8).sorted()
+}
+
+// `heads_per_fork` is about how many heads the places can check in the time that a fork takes.
+fn HeadIndex.search<T: Term>(self, term: T, heads_per_fork: Size) -> List<Size> {
+  claim every head: Pattern {
+    every id: Size {
+      if @holds(head, id) and agree(head, term) { result.has(id) }
+    }
+  }
+
+  if @trie.search(term, few_forks) is some(found) { return found }
+
+  // The trie gets another try, for about as long as the places would take.
+  shortlist = @places.shortlist(term)
+  max_forks = (shortlist?.size else @places.max_shortlist()) / heads_per_fork
+  if max_forks > few_forks and @trie.search(term, max_forks) is some(found) { return found }
+  @places.search(term, shortlist)
 }

@@ -1,9 +1,8 @@
-// Finds the heads that may match a request, by a trie of their symbols, read from left to right (a
-// discrimination tree).
+// Finds the heads that may agree with a term, by a trie of their symbols, read from left to right
+// (a discrimination tree).
 
-import ./matching { Bindings, fits, matches }
 import ./pattern { Pattern }
-import ./request { Request }
+import ./term { Term, agree }
 
 part lemmas/head_trie
 
@@ -60,70 +59,102 @@ pub fn HeadTrie.add(edit self, head: Pattern, id: Size) {
   proof path_leads(@branches, 0, symbols.first_items(max_symbols), branch, symbols, id)
 }
 
-// Returns the ids of the heads that may match the request, or none if that takes too many forks. A
-// fork is each way on from a branch after the first, or each head at one after the first.
-pub fn HeadTrie.search(self, request: Request, max_forks: Size) -> List<Size>? {
+// Returns the ids of the heads that may agree with the term, or none if that takes too many forks.
+// A fork is each way on from a branch after the first, or each head at one after the first.
+pub fn HeadTrie.search<T: Term>(self, term: T, max_forks: Size) -> List<Size>? {
   claim if result is some(found) {
     every head: Pattern {
       every id: Size {
-        if @holds(head, id) and matches(head, request) { found.has(id) }
+        if @holds(head, id) and agree(head, term) { found.has(id) }
       }
     }
   }
 
-  var unread: List<Request> = [request], found = List<Size>(), forks = Forks { left: max_forks }
-  @find_matches(0, edit unread, edit found, edit forks) catch OutOfForks(_) { return none }
-  found
+  var unread: List<read T> = [term], walk = Walk { forks_left: max_forks }
+  @visit(0, 0, edit unread, edit walk) catch OutOfForks(_) { return none }
+  walk.found
 }
 
-type Forks { left: Size }
+type Walk { found: List<Size> = [], forks_left: Size }
 type OutOfForks {}
 
-fn Forks.spend(edit self, ways: Size) {
-  if ways - 1 > @left { fail OutOfForks {} }
-  if ways > 1 { @left -= ways - 1 }
+fn Walk.fork(edit self, ways: Size) {
+  if ways <= 1 { return }
+  @forks_left = Size.of(@forks_left - (ways - 1)) else fail OutOfForks {}
 }
 
-// `unread` has the parts of the request that are left, with the next one last. It's put back as it
+// `unread` has the parts of the term that are left, with the next one last. It's put back as it
 // was. A request may be too large to list its symbols, so it's only opened as far as the trie goes.
-fn HeadTrie.find_matches(
+//
+// Before those, the heads have `skips` parts that are inside what a variable of the term stands
+// for.
+fn HeadTrie.visit<T: Term>(
   self,
   branch: Size,
-  edit unread: List<Request>,
-  edit found: List<Size>,
-  edit forks: Forks,
+  skips: Int,
+  edit unread: List<read T>,
+  edit walk: Walk,
 ) {
   claim terminates
   claim if succeeds { identical(unread, old unread) }
-  claim every id in old found { found.has(id) }
+  claim every id in old walk.found { walk.found.has(id) }
   claim every id: Size {
-    if succeeds and is_offered(@branches, branch, (old unread).reversed(), id) { found.has(id) }
+    if succeeds and is_offered(@branches, branch, skips, (old unread).reversed(), id) {
+      walk.found.has(id)
+    }
   }
 
-  decreases @branches.size - branch
+  decreases (@branches.size - branch, 1)
 
   Branch { heads, next } = @branches[branch]
-  forks.spend(heads.size)
-  found.extend(heads)
+  walk.fork(heads.size)
+  walk.found.extend(heads)
+  if skips > 0 { return @skip(branch, skips, edit unread, edit walk) }
+
   part = unread.pop() else return
   spec later = unread.reversed()
-  prove identical((old unread).reversed(), [part] + later)
+  if part.known_name() is some(name) {
+    by_variable = next.get(:variable)
+    by_name = next.get(:named(name, part.children().size))
+    walk.fork(Int(by_variable is not none) + Int(by_name is not none))
 
-  by_variable = next.get(:variable)
-  by_name = next.get(:named(part.name, part.arguments.size))
-  forks.spend(Int(by_variable is not none) + Int(by_name is not none))
-
-  // allow(deep-input): each call goes down the trie, which has at most max_symbols levels.
-  if by_variable is some(child) { @find_matches(child, edit unread, edit found, edit forks) }
-  if by_name is some(child) {
-    size_before = unread.size
-    for argument in reverse part.arguments { unread.push(argument) }
-    prove identical(unread.reversed(), part.arguments.value + later)
-    @find_matches(child, edit unread, edit found, edit forks)
-    unread.truncate(size_before)
+    // allow(deep-input): each call goes down the trie, which has at most max_symbols levels.
+    if by_variable is some(child) { @visit(child, 0, edit unread, edit walk) }
+    if by_name is some(child) {
+      size_before = unread.size
+      for argument in reverse part.children() { unread.push(argument) }
+      @visit(child, 0, edit unread, edit walk)
+      unread.truncate(size_before)
+    }
+  } else {
+    @skip(branch, 1, edit unread, edit walk)
   }
 
   unread.push(part)
+}
+
+// Goes on from a branch by every symbol, as the start of the first of `skips` parts.
+fn HeadTrie.skip<T: Term>(
+  self,
+  branch: Size,
+  skips: Int,
+  edit unread: List<read T>,
+  edit walk: Walk,
+) {
+  decreases (@branches.size - branch, 0)
+
+  next = @branches[branch].next
+  walk.fork(next.size)
+  for symbol, child in next {
+    @visit(child, skips - 1 + symbol.argument_count(), edit unread, edit walk)
+  }
+}
+
+fn Symbol.argument_count(self) -> Size {
+  match self {
+    :variable => 0
+    :named(_, count) => count
+  }
 }
 
 fn symbols_of(pattern: Pattern) -> List<Symbol> {

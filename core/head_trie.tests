@@ -1,4 +1,6 @@
 import ./matching { bindings_for }
+import ./overlap { common_request }
+import ./request { Request }
 import ./small_world
 
 fn index_of(heads: [Pattern]) -> HeadTrie {
@@ -18,6 +20,17 @@ test "among all small heads, it offers just those that fit if variables needn't 
   }
 }
 
+test "among all small heads, it offers just those that overlap if variables needn't agree" {
+  heads = small_world.patterns(3)
+  loose_heads = heads.map(head => small_world.loosened(head))
+  index = index_of(heads)
+  ids = List<Size>.filled_by(heads.size, id => id)
+  for at, head in heads {
+    expect index.search(head, max_forks: heads.size)?.sorted()
+      == ids.filter(id => common_request(loose_heads[id], loose_heads[at]) is not none)
+  }
+}
+
 test "a head is still offered if it's longer than what's indexed" {
   count = each(253, 254, 255, 256, 50_000)
   start = "T({"A, ".repeat(count)}"
@@ -30,4 +43,6 @@ test "it gives up once it would fork too often" {
   index = index_of(texts.map(text => Pattern.parse(text)))
   expect index.search(Request.parse("P(A, A)"), max_forks: 2)?.sorted() == [0, 1, 2]
   expect index.search(Request.parse("P(A, A)"), max_forks: 1) is none
+  expect index.search(Pattern.blank, max_forks: 2)?.sorted() == [0, 1, 2]
+  expect index.search(Pattern.blank, max_forks: 1) is none
 }

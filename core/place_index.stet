@@ -63,7 +63,7 @@ fn add_at(edit place: Place, pattern: Pattern, id: Size) {
 }
 
 // Checking this many heads one by one takes about as long as intersecting the sets.
-pub fn PlaceIndex.max_shortlist(self) -> Size { short_enough + @all.size / 512 }
+pub fn PlaceIndex.max_shortlist(self) -> Size { short_enough + @all.size / 2_048 }
 
 // Returns the heads that the term's rarest name doesn't rule out, or none if they're too many.
 pub fn PlaceIndex.shortlist<T: Term>(self, term: T) -> List<Size>? {

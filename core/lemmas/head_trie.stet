@@ -1,4 +1,4 @@
-// Why the index never leaves out a head that fits.
+// Why the trie never leaves out a head that agrees with a term.
 
 part of head_trie
 
@@ -110,87 +110,34 @@ proof fn path_leads(
   }
 }
 
-// Whether the symbols are those of the requests, one after another, where a variable stands for any
-// part.
-spec fn spells(symbols: [Symbol], requests: [Request]) -> Bool {
+// Whether the symbols are those of `skips` patterns, and then of one that agrees with each term.
+spec fn spells<T: Term>(symbols: [Symbol], skips: Int, terms: [read T]) -> Bool {
   decreases symbols.size
 
-  if symbols.size == 0 or requests.size == 0 { return symbols.size == requests.size }
-  match symbols[0] {
-    :variable => spells(symbols[1..], requests[1..])
-    :named(name, count) => {
-      name == requests[0].name
-        and count == requests[0].arguments.size
-        and spells(symbols[1..], requests[0].arguments.value + requests[1..])
-    }
+  if symbols.size == 0 { return skips <= 0 and terms.size == 0 }
+  if skips > 0 {
+    return spells(symbols[1..], skips - 1 + symbols[0].argument_count(), terms)
+  }
+
+  if terms.size == 0 { return false }
+  if symbols[0] is :named(name, count) and terms[0].known_name() is some(other_name) {
+    name == other_name
+      and count == terms[0].children().size
+      and spells(symbols[1..], 0, terms[0].children() + terms[1..])
+  } else {
+    spells(symbols[1..], symbols[0].argument_count(), terms[1..])
   }
 }
 
-// Whether some symbols that spell the requests lead from this branch to the id.
-spec fn is_offered(branches: [Branch], branch: Int, requests: [Request], id: Size) -> Bool {
-  any word: Word {
-    leads_to(branches, branch, word.symbols, id) and spells(word.symbols, requests)
-  }
-}
-
-proof fn offered_by(
+// Whether some symbols that spell the terms lead from this branch to the id.
+spec fn is_offered<T: Term>(
   branches: [Branch],
   branch: Int,
-  symbols: [Symbol],
-  requests: [Request],
+  skips: Int,
+  terms: [read T],
   id: Size,
-) {
-  about leads_to(branches, branch, symbols, id), spells(symbols, requests)
-  claim if leads_to(branches, branch, symbols, id) and spells(symbols, requests) {
-    is_offered(branches, branch, requests, id)
-  }
-}
-
-proof fn fit_is_spelled(
-  pattern: Pattern,
-  bindings: Bindings,
-  request: Request,
-  rest: [Symbol],
-  later: [Request],
-) {
-  require fits(pattern, bindings, request), spells(rest, later)
-  claim spells(spelling(pattern) + rest, [request] + later)
-
-  if pattern is :node(_, arguments) {
-    fits_are_spelled(arguments, bindings, request.arguments.value, rest, later)
-  }
-}
-
-proof fn fits_are_spelled(
-  patterns: [Pattern],
-  bindings: Bindings,
-  requests: [Request],
-  rest: [Symbol],
-  later: [Request],
-) {
-  require patterns.size == requests.size, spells(rest, later)
-  require every at, pattern in patterns { fits(pattern, bindings, requests[at]) }
-  claim spells(patterns.flat_map(pattern => spelling(pattern)) + rest, requests + later)
-
-  if patterns.size > 0 {
-    fits_are_spelled(patterns[1..], bindings, requests[1..], rest, later)
-    fit_is_spelled(
-      patterns[0],
-      bindings,
-      requests[0],
-      patterns[1..].flat_map(pattern => spelling(pattern)) + rest,
-      requests[1..] + later,
-    )
-  }
-}
-
-proof fn match_is_spelled(pattern: Pattern, request: Request) {
-  about matches(pattern, request), spelling(pattern)
-  claim if matches(pattern, request) { spells(spelling(pattern), [request]) }
-
-  prove every bindings: Bindings {
-    if fits(pattern, bindings, request) { spells(spelling(pattern), [request]) }
-  } by {
-    fit_is_spelled(pattern, bindings, request, [], [])
+) -> Bool {
+  any word: Word {
+    leads_to(branches, branch, word.symbols, id) and spells(word.symbols, skips, terms)
   }
 }
