@@ -15,7 +15,7 @@ pub spec fn fits(pattern: Pattern, bindings: Bindings, request: Request) -> Bool
   match pattern {
     :variable(name) => bindings.get(name) is some(value) and value == request
     :node(name, arguments) => {
-      name == request.name
+      name == request.name.value
         and arguments.size == request.arguments.size
         and every at, argument in arguments { fits(argument, bindings, request.arguments[at]) }
     }
@@ -44,7 +44,7 @@ pub spec fn share_a_request(first: Pattern, second: Pattern) -> Bool {
 // Whether the two requests are the same, other than where the pattern has a blank.
 spec fn differ_only_at_blanks(pattern: Pattern, first: Request, second: Request) -> Bool {
   :node(_, arguments) = pattern else return pattern is :blank or first == second
-  first.name == second.name
+  first.name.value == second.name.value
     and first.arguments.size == arguments.size
     and second.arguments.size == arguments.size
     and every at, argument in arguments {
@@ -102,7 +102,7 @@ fn bind(pattern: Pattern, request: Request, edit bindings: Bindings) -> Bool {
       bindings[name] = request
     }
     :node(name, arguments) => {
-      if name != request.name or arguments.size != request.arguments.size { return false }
+      if name != request.name.value or arguments.size != request.arguments.size { return false }
       for at, argument in arguments {
         if not bind(argument, request.arguments[at], edit bindings) { return false }
       }

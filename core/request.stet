@@ -11,11 +11,12 @@ const summary_size = 200
 
 pub type Fingerprint = [u8; 32]
 
-// A request shares its arguments with every other request that was built from them. A rule that
-// uses a variable twice can double a request at each step, so one that takes a few kilobytes may
-// be far too large to walk. That's why each one remembers its depth and its fingerprint.
+// A request shares its name and arguments with every other request that was built from it, so a
+// copy is always small. A rule that uses a variable twice can double a request at each step, so one
+// that takes a few kilobytes may be far too large to walk. That's why each one remembers its depth
+// and its fingerprint.
 pub type Request {
-  pub readonly name: Text,
+  pub readonly name: Frozen<Text>,
   pub readonly arguments: Frozen<List<Request>>,
   // How many levels it has. A name with no arguments has one.
   pub readonly depth: Int,
@@ -23,7 +24,7 @@ pub type Request {
 }
   // Without this, a claim that "some request" has a given fingerprint could be met by a made-up
   // one.
-  claim @hash == fingerprint_of(@name, @arguments.value)
+  claim @hash == fingerprint_of(@name.value, @arguments.value)
   claim every argument in @arguments { argument.depth < @depth }
   claim if @arguments.is_empty() {
     @depth == 1
@@ -40,16 +41,16 @@ Request is Shown {
 }
 
 pub Request is Nested {
-  fn label(self) -> Text { names.written(@name) }
+  fn label(self) -> Text { names.written(@name.value) }
   fn children(self) -> [Request] { @arguments.value }
 }
 
 pub fn Request.new(take name: Text, take arguments: List<Request> = []) -> Request {
-  claim result.name == name and identical(result.arguments.value, arguments)
+  claim result.name.value == name and identical(result.arguments.value, arguments)
 
   depth = 1 + (arguments.map(argument => argument.depth).max() else 0)
   hash = fingerprint_of(name, arguments)
-  Request { name, arguments: Frozen.of(arguments), depth, hash }
+  Request { name: Frozen.of(name), arguments: Frozen.of(arguments), depth, hash }
 }
 
 // Reads a request, such as "Show(Pair(Text, Int))".
@@ -78,7 +79,7 @@ pub spec fn Request.parts(self) -> [Request] {
 pub spec fn Request.as_pattern(self) -> Pattern {
   claim result.is_blank_free()
 
-  :node(@name, @arguments.map(argument => argument.as_pattern()))
+  :node(@name.value, @arguments.map(argument => argument.as_pattern()))
 }
 
 fn fingerprint_of(name: Str, arguments: [Request]) -> Fingerprint {

@@ -48,9 +48,9 @@ test "half a surrogate pair is refused, since every half would read as the same 
 }
 
 test "a whole surrogate pair is read, and so is what only resembles half of one" {
-  expect parse_request(`"\ud83d\ude00"`).name == "😀"
-  expect parse_request(`"\\ud83d"`).name == `\ud83d`
-  expect parse_request(`"\ufffd"`).name == "\u{fffd}"
+  expect parse_request(`"\ud83d\ude00"`).name.value == "😀"
+  expect parse_request(`"\\ud83d"`).name.value == `\ud83d`
+  expect parse_request(`"\ufffd"`).name.value == "\u{fffd}"
 }
 
 test "a request can't have a variable" {

@@ -11,7 +11,7 @@ pub trait Term: Nested {
 }
 
 pub Request is Term {
-  fn known_name(self) -> Str? { @name }
+  fn known_name(self) -> Str? { @name.value }
 }
 
 pub Pattern is Term {

@@ -211,7 +211,7 @@ fn leads_to(rules: [PlainRule], start: PlainStep, target: PlainStep) -> Bool {
 }
 
 fn term_for(request: Request) -> Term {
-  Term { name: request.name, arguments: request.arguments.map(term_for) }
+  Term { name: request.name.value, arguments: request.arguments.map(term_for) }
 }
 
 fn check_tree(rules: [PlainRule], root: PlainStep, tree: Tree<Int>) {

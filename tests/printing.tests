@@ -69,7 +69,7 @@ test "every character has the right spelling, even after a backslash, and reads 
 
     pattern = Pattern.variable(name)
     expect "{pattern}" == "?\"{expected}\"" and Pattern.parse("{pattern}") == pattern
-    expect Request.parse("{Request(name)}").name == name
+    expect Request.parse("{Request(name)}").name.value == name
   }
 }
 
