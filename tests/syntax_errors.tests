@@ -1,4 +1,6 @@
+import json
 import providers { Request, SyntaxError }
+import random
 
 fn error_in(source: Str) -> SyntaxError {
   _ = Request.parse(source) catch SyntaxError(error) { return error }
@@ -24,4 +26,44 @@ test "a source is quoted whole up to 200 bytes, and else only near the mistake" 
 test "a character that either end would split is left out" {
   expect "{error_in("{"é".repeat(100)} !{"é".repeat(100)}")}"
     == "expected the end at byte 201 of …\"{"é".repeat(49)} !{"é".repeat(49)}\"…"
+}
+
+// Characters of each size, and some that grow when they're escaped.
+const alphabet = "A!é語😀\"\\\n\u{200b}"
+
+// How a source should be quoted, decided for one character at a time.
+fn plain_quote(source: Str, offset: Size) -> Text {
+  var before = "", kept = "", after = "", start = 0
+  for character in source.chars {
+    end = start + character.utf8_size()
+    if source.size > 200 and start < offset - 100 {
+      before = "…"
+    } else if source.size > 200 and end > offset + 100 {
+      after = "…"
+    } else {
+      kept.push_char(character)
+    }
+
+    start = end
+  }
+
+  before + json.quote(kept).replace("\u{200b}", `\u200b`) + after
+}
+
+// A caller can build an error whose offset is inside a character, or past the end.
+test "a message quotes what's near its offset, for any source and any offset" {
+  var rng = random.new(1)
+  characters = alphabet.char_list()
+  for size in [0, 1, 99, 150, 196, 197, 198, 199, 200, 201, 202, 250, 400, 1_000] {
+    var source = ""
+    while source.size < size {
+      character = characters[rng.below(characters.size)]
+      if source.size + character.utf8_size() <= size { source.push_char(character) }
+    }
+
+    for offset in 0..size + 110 {
+      expect "{SyntaxError { source, offset, message: "oops" }}"
+        == "oops at byte {offset} of {plain_quote(source, offset)}"
+    }
+  }
 }
