@@ -27,6 +27,8 @@ None.
 12. The bindings of a choice or a step are those of the head's variables, with nothing for its
     blanks.
 13. No rule has a blank in a premise.
+14. A syntax error's message quotes one unbroken piece of its source, of at most 200 bytes before
+    escaping, which has the place of the error.
 
 ## Other rules
 - A less specific rule or a lower layer is never tried when the chosen one's premises fail.
@@ -47,7 +49,7 @@ None.
 - A quoted name with half a surrogate pair, such as `"\ud83d"`, is a `SyntaxError`.
 - The 200 bytes of a request that a message shows are counted after escaping, and may end inside an
   escape. A `SyntaxError`'s offset counts the bytes of its `source`, before escaping.
-- An `Overlap`'s message has both heads whole, and a `SyntaxError`'s has its whole source.
+- An `Overlap`'s message has both heads whole.
 - An outline prints a provider's own text as it is, with no escapes.
 - If a request has several problems, the first in the order of the premises is reported. The
   exception is a forbidden cycle whose steps were first reached by a permitted one, which is only

@@ -10,11 +10,39 @@ import ./names
 import ./pattern { Pattern, max_nesting }
 import ./request { Request }
 
+// How many bytes of a long source a message quotes, on each side of the trouble.
+const context_size = 100
+
 // `offset` is where in `source` the trouble is, in bytes.
 pub data SyntaxError { source: Text, offset: Size, message: Text }
 
 SyntaxError is Shown {
-  fn text(self) -> Text { "{@message} at byte {@offset} of {names.quoted(@source)}" }
+  fn text(self) -> Text {
+    (start, end) = @excerpt()
+    before = if start > 0 { "…" } else { "" }
+    after = if end < @source.size { "…" } else { "" }
+    "{@message} at byte {@offset} of {before}{names.quoted(@source[start..end])}{after}"
+  }
+}
+
+// Where the piece of the source that's quoted starts and ends.
+fn SyntaxError.excerpt(self) -> (Size, Size) {
+  claim result.0 <= result.1 <= @source.size and result.1 - result.0 <= 200
+  claim if @offset <= @source.size { result.0 <= @offset <= result.1 }
+  claim if @offset < @source.size { @offset < result.1 }
+  claim if @source.size <= 200 { result.0 == 0 and result.1 == @source.size }
+
+  if @source.size <= 2 * context_size { return (0, @source.size) }
+  end = @source.first_bytes(@offset + context_size).size
+  var start = (@offset - context_size).clamp(0, end)
+  while not @source.is_boundary(start) {
+    // At the latest, it stops where the character at the offset starts.
+    invariant start <= @source.first_bytes(@offset).size
+
+    start += 1
+  }
+
+  (start, end)
 }
 
 pub fn parse_pattern(source: Str) -> Pattern {
