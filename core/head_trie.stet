@@ -70,6 +70,7 @@ pub fn HeadTrie.search<T: Term>(self, term: T, max_forks: Size) -> List<Size>? {
     }
   }
 
+  proof agreeing_heads_spell(term)
   var unread: List<read T> = [term], walk = Walk { forks_left: max_forks }
   @visit(0, 0, edit unread, edit walk) catch OutOfForks(_) { return none }
   walk.found
@@ -109,20 +110,23 @@ fn HeadTrie.visit<T: Term>(
   Branch { heads, next } = @branches[branch]
   walk.fork(heads.size)
   walk.found.extend(heads)
+
+  // allow(deep-input): each visit is further down the trie, which has at most max_symbols levels.
   if skips > 0 { return @skip(branch, skips, edit unread, edit walk) }
 
   part = unread.pop() else return
   spec later = unread.reversed()
+  prove identical((old unread).reversed(), [part] + later)
   if part.known_name() is some(name) {
     by_variable = next.get(:variable)
     by_name = next.get(:named(name, part.children().size))
     walk.fork(Int(by_variable is not none) + Int(by_name is not none))
 
-    // allow(deep-input): each call goes down the trie, which has at most max_symbols levels.
     if by_variable is some(child) { @visit(child, 0, edit unread, edit walk) }
     if by_name is some(child) {
       size_before = unread.size
       for argument in reverse part.children() { unread.push(argument) }
+      prove identical(unread.reversed(), part.children() + later)
       @visit(child, 0, edit unread, edit walk)
       unread.truncate(size_before)
     }
@@ -141,11 +145,31 @@ fn HeadTrie.skip<T: Term>(
   edit unread: List<read T>,
   edit walk: Walk,
 ) {
+  proved require skips > 0 and branch < @branches.size
+  proved require every id in @branches[branch].heads { walk.found.has(id) }
+  claim terminates
+  claim if succeeds { identical(unread, old unread) }
+  claim every id in old walk.found { walk.found.has(id) }
+  claim every id: Size {
+    if succeeds and is_offered(@branches, branch, skips, (old unread).reversed(), id) {
+      walk.found.has(id)
+    }
+  }
+
   decreases (@branches.size - branch, 0)
 
   next = @branches[branch].next
   walk.fork(next.size)
   for symbol, child in next {
+    invariant every done, reached in next {
+      left = skips - 1 + done.argument_count()
+      every id: Size {
+        if not _rest.has(done) and is_offered(@branches, reached, left, unread.reversed(), id) {
+          walk.found.has(id)
+        }
+      }
+    }
+
     @visit(child, skips - 1 + symbol.argument_count(), edit unread, edit walk)
   }
 }

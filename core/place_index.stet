@@ -27,6 +27,15 @@ pub spec fn PlaceIndex.holds(self, head: Pattern, id: Size) -> Bool {
   @all.has(id) and holds(@root, head, id)
 }
 
+// Whether the ids include those of all the heads that agree with the term.
+pub spec fn PlaceIndex.is_complete<T: Term>(self, ids: [Size], term: T) -> Bool {
+  every head: Pattern {
+    every id: Size {
+      if @holds(head, id) and agree(head, term) { ids.has(id) }
+    }
+  }
+}
+
 pub fn PlaceIndex.new() -> PlaceIndex { PlaceIndex { all: IdSet(), root: Place {} } }
 
 pub fn PlaceIndex.add(edit self, head: Pattern, id: Size) {
@@ -67,16 +76,34 @@ pub fn PlaceIndex.max_shortlist(self) -> Size { short_enough + @all.size / 2_048
 
 // Returns the heads that the term's rarest name doesn't rule out, or none if they're too many.
 pub fn PlaceIndex.shortlist<T: Term>(self, term: T) -> List<Size>? {
+  claim if result is some(found) { @is_complete(found, term) }
+
   shortlist_at(@root, term, @max_shortlist())
 }
 
 fn shortlist_at<T: Term>(place: Place, term: T, max_size: Int) -> List<Size>? {
+  claim if result is some(found) {
+    every head: Pattern {
+      every id: Size {
+        if holds(place, head, id) and agree(head, term) { found.has(id) }
+      }
+    }
+  }
+
   name = try term.known_name()
   var room = max_size - place.variables.size
   if room < 0 { return none }
   named = place.named.get((name, term.children().size)) else return place.variables.list()
   var best = if named.ids.size <= room { some(named.ids.list()) } else { none }
   for at, argument in term.children() {
+    invariant if best is some(found) {
+      every head: Pattern {
+        every id: Size {
+          if head is :node(_, _) and holds(place, head, id) and agree(head, term) { found.has(id) }
+        }
+      }
+    }
+
     if best is some(ids) {
       if ids.size <= short_enough { break }
       room = ids.size - 1
@@ -90,17 +117,32 @@ fn shortlist_at<T: Term>(place: Place, term: T, max_size: Int) -> List<Size>? {
 
 // Returns the ids of the heads that agree with the term, out of the shortlist if there is one.
 pub fn PlaceIndex.search<T: Term>(self, term: T, take shortlist: List<Size>?) -> List<Size> {
+  claim if shortlist is none { @is_complete(result, term) }
+  claim if shortlist is some(ids) and @is_complete(ids, term) { @is_complete(result, term) }
+
   if take shortlist is some(ids) { return sift(@root, term, ids) }
   intersect(@root, term)?.list() else @all.list()
 }
 
 // Returns those of the heads whose part at this place agrees with the term.
 fn sift<T: Term>(place: Place, term: T, take ids: List<Size>) -> List<Size> {
+  claim every head: Pattern {
+    every id in old ids {
+      if holds(place, head, id) and agree(head, term) { result.has(id) }
+    }
+  }
+
   name = term.known_name() else return ids
   with_variable = ids.filter(id => place.variables.has(id))
   named = place.named.get((name, term.children().size)) else return with_variable
   ids.retain(id => named.ids.has(id))
   for at, argument in term.children() {
+    invariant every head: Pattern {
+      every id in old ids {
+        if head is :node(_, _) and holds(place, head, id) and agree(head, term) { ids.has(id) }
+      }
+    }
+
     if ids.is_empty() { break }
     ids = sift(named.arguments[at], argument, ids)
   }

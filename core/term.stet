@@ -29,6 +29,17 @@ pub spec fn agree<T: Term>(head: Pattern, term: T) -> Bool {
   }
 }
 
+pub proof fn match_agrees(head: Pattern, request: Request) {
+  about matches(head, request), agree(head, request)
+  claim if matches(head, request) { agree(head, request) }
+
+  if matches(head, request) and head is :node(_, arguments) {
+    prove every at, argument in arguments { agree(argument, request.arguments[at]) } by {
+      match_agrees(argument, request.arguments[at])
+    }
+  }
+}
+
 pub proof fn overlaps_agree(first: Pattern, second: Pattern) {
   about share_a_request(first, second), agree(first, second)
   claim if share_a_request(first, second) { agree(first, second) }

@@ -141,3 +141,90 @@ spec fn is_offered<T: Term>(
     leads_to(branches, branch, word.symbols, id) and spells(word.symbols, skips, terms)
   }
 }
+
+proof fn offered_by<T: Term>(
+  branches: [Branch],
+  branch: Int,
+  symbols: [Symbol],
+  skips: Int,
+  terms: [read T],
+  id: Size,
+) {
+  about leads_to(branches, branch, symbols, id), spells(symbols, skips, terms)
+  claim if leads_to(branches, branch, symbols, id) and spells(symbols, skips, terms) {
+    is_offered(branches, branch, skips, terms, id)
+  }
+}
+
+proof fn pattern_is_skipped<T: Term>(
+  pattern: Pattern,
+  rest: [Symbol],
+  skips: Int,
+  later: [read T],
+) {
+  require skips >= 0, spells(rest, skips, later)
+  claim spells(spelling(pattern) + rest, skips + 1, later)
+
+  if pattern is :node(_, arguments) { patterns_are_skipped(arguments, rest, skips, later) }
+}
+
+proof fn patterns_are_skipped<T: Term>(
+  patterns: [Pattern],
+  rest: [Symbol],
+  skips: Int,
+  later: [read T],
+) {
+  require skips >= 0, spells(rest, skips, later)
+  claim spells(patterns.flat_map(pattern => spelling(pattern)) + rest, skips + patterns.size, later)
+
+  if patterns.size > 0 {
+    patterns_are_skipped(patterns[1..], rest, skips, later)
+    pattern_is_skipped(
+      patterns[0],
+      patterns[1..].flat_map(pattern => spelling(pattern)) + rest,
+      skips + patterns.size - 1,
+      later,
+    )
+  }
+}
+
+proof fn term_is_spelled<T: Term>(pattern: Pattern, term: T, rest: [Symbol], later: [read T]) {
+  require agree(pattern, term), spells(rest, 0, later)
+  claim spells(spelling(pattern) + rest, 0, [term] + later)
+
+  :node(_, arguments) = pattern else return
+  if term.known_name() is none {
+    patterns_are_skipped(arguments, rest, 0, later)
+  } else {
+    terms_are_spelled(arguments, term.children(), rest, later)
+  }
+}
+
+proof fn terms_are_spelled<T: Term>(
+  patterns: [Pattern],
+  terms: [T],
+  rest: [Symbol],
+  later: [read T],
+) {
+  require patterns.size == terms.size, spells(rest, 0, later)
+  require every at, pattern in patterns { agree(pattern, terms[at]) }
+  claim spells(patterns.flat_map(pattern => spelling(pattern)) + rest, 0, terms + later)
+
+  if patterns.size > 0 {
+    terms_are_spelled(patterns[1..], terms[1..], rest, later)
+    term_is_spelled(
+      patterns[0],
+      terms[0],
+      patterns[1..].flat_map(pattern => spelling(pattern)) + rest,
+      terms[1..] + later,
+    )
+  }
+}
+
+proof fn agreeing_heads_spell<T: Term>(term: T) {
+  claim every head: Pattern {
+    if agree(head, term) { spells<T>(spelling(head), 0, [term]) }
+  } by {
+    term_is_spelled(head, term, [], [])
+  }
+}
