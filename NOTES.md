@@ -37,8 +37,11 @@ None.
   no limit on memory.
 - A third head doesn't excuse an overlap, even if it covers just what the two share.
 - A chain is "shown" by the failure's `chain`, which is whole. Its message is cut as README.md says.
-- The speed that's asked for is about the number of rules. The two slow kinds of head, and the times
-  for a million rules and for thousands of layers, are acceptable as README.md gives them.
+- The speed that's asked for is about the number of rules. When a name tells each head apart from
+  the others, no order of the arguments may take more than about three times as long as another. A
+  million plain heads like `Make(T7, R3, S42)` are added within seven seconds.
+- A kind of head that stays slow is named in README.md, with a measured figure. The times for
+  thousands of layers, and the memory for what a premise spells out, are acceptable as given there.
 - When heads are compared, each blank counts as a variable that's used nowhere else. So `P(?_, ?_)`
   can't share a registry with `P(?a, ?b)`, nor `P(L(?_), L(?_))` with `P(?a, ?a)`.
 - A variable that's named `_` is printed as `?"_"`, in messages too, since `?_` would read back as a

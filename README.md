@@ -49,6 +49,8 @@ as `?item`, and each variable in a premise has to be in the head.
 | `registry.choose(request)` | Returns the most specific rule that matches, if any. | |
 | `registry.resolve(request, limits)` | Does that for the request, and for each premise in turn. `limits` is optional. | `Unresolved` |
 
+A request's name is shared between its copies, so its text is `request.name.value`.
+
 `Pair(?a, ?a)` only matches a pair of one thing, and is more specific than `Pair(?a, ?b)`.
 `Pair(Int, ?b)` and `Pair(?a, Int)` can't be in the same registry. Once a rule is chosen, a less
 specific one is never tried in its place.
@@ -189,24 +191,59 @@ could never be printed. `"{request}"` is the whole text, while `request.summary(
 outlines show the first 200 bytes. In messages and outlines, a request that's provided by a layer
 above 0 is then followed by `@` and the layer's number.
 
+A `SyntaxError` keeps its whole `source` and `offset`, and its message quotes a source of up to 200
+bytes whole. Of a longer one, it quotes the 100 bytes before the offset and the 100 from it on, or
+as many as there are, without a character that either end would split. Bytes are counted before
+escaping. A `…` goes outside the quotation mark on each side where something is left out.
+
 In every printed name, including a variable's, and in the source that a `SyntaxError` quotes, these
 characters are written as `\u` and four lower-case hex digits: U+007F to U+009F, U+00AD, U+061C,
 U+200B to U+200F, U+2028 to U+202E, U+2060 to U+206F and U+FEFF. Others are only escaped if JSON
 needs that.
 
 ## Speed
-100,000 rules are added and resolved in about half a second, and a million are added in one to seven
-seconds. A million small requests take about a second and a half, and a gigabyte. The limits count
-requests and not bytes, so wide premises or long names can take several gigabytes to reach one.
+These times are for heads that each overlap only a few others, and are of one of two kinds:
+- each has a name of its own, in any argument, where few other heads have a variable or a blank; or
+- they're told apart by a mix of names, and any variables or blanks are in the same places in each.
+
+For those, twice the rules take about twice as long. The last column is one request for each rule.
+
+| Heads like | Rules | Adding | Resolving |
+|-|-|-|-|
+| `Make(S7)` | 1,000,000 | 1 s | 1 s |
+| `Conv(A7, B12)`, with 1,000 names in each place | 1,000,000 | 1 s | 1.5 s |
+| `Make(T7, R3, S42)`, with 100 names in each place | 1,000,000 | 1.5 s | 2 s |
+| `Handler(Route(Api, V1, Get, Path7), …)`, with 13 names | 1,000,000 | 3 s | 4 s |
+| `Make(Env(On, ?_, On, …), S5)`, with 16 flags, in either order | 100,000 | 0.5 s | 0.6 s |
+
+A million such rules take from 0.6 GB for the shortest heads to about 4 GB for the longest.
+
+These kinds of head are known to be slow. Twice as many take about four times as long, or more.
+- **A long series that are each more specific than the last.** The 999 heads `?x`, `L(?x)`,
+  `L(L(?x))` and so on take 10 s to add, and a tree with a step for each takes 5 s.
+- **Heads that each overlap thousands of others,** since a new head is compared with every one that
+  it overlaps. That takes about 3 ms for each 10,000.
+- **Heads that are only told apart by a repeated variable,** as `T(?a, ?a, X)` is from
+  `T(A, B, ?c)`. 10,000 take 9 s to add.
+- **Heads with blanks or variables in different places, where no one name rules out nearly all the
+  others.** 100,000 like `Make(Env(On, ?_, …), T7, R3, S4)` take 2 s to add and 4 s to resolve. A
+  name doesn't rule out a head that has a blank in its place, so a million that are half like
+  `Make(A7, ?_, A)` and half like `Make(?_, B7, B)` take 8 s to add.
+- **Heads that are only told apart by a mix of common names after their first 256** names, variables
+  and blanks. 100,000 with 300 names each take 13 s to add and 26 s to resolve.
+
+A tree of a million small requests takes about a second and a half, and a gigabyte. What a variable
+passes along is shared, even a bare name, so 8,191 steps that pass along 100 KB take 14 MB.
+
+There's no limit on memory, since the limits count requests and not bytes. What a premise itself
+spells out may cost memory at each step, and so do the names of a rule's variables. A runaway whose
+premises each have a row of 20 names takes 4 GB to reach the default `max_requests`. On a small
+machine, pass a smaller `max_requests`: at 100,000, that runaway takes 0.4 GB.
 
 Stacks share their layers. A registry is copied once as it's put on a stack, if you go on using it.
 Putting a thousand ten-rule registries on a stack of 100,000 rules, each alone, and resolving three
 steps with each, takes about 10 ms in all. That time grows with the number of layers, since a lookup
 tries them in turn: it's 0.2 seconds if those rules are in 1,000 layers, and 2 seconds in 10,000.
-
-Two kinds of head are tried one by one, so thousands of them take seconds:
-- those that are only told apart by a repeated variable, as `T(?a, ?a, X)` is from `T(A, B, ?c)`;
-- in choosing a rule, those that only differ after their first 256 names and variables.
 
 ## What's proved
 One head is *more specific* than another if replacing the other's variables and blanks can give it,
@@ -240,6 +277,9 @@ since two blanks needn't match the same thing.
 - **A failure's message.** An `Unresolved`'s message is at most 14,000 bytes. Dividing the chain
   into requests to show and runs to leave out keeps every place once, in order. That the message
   then prints all of those, and shows the right requests, is only tested.
+- **A syntax error's message.** The piece of the source that's picked for quoting is at most 200
+  bytes, and has the error's offset. It's the whole of a source of up to 200 bytes. Just where a
+  longer one is cut, and that the message then prints that piece, are only tested.
 - **Resolving always ends,** though nothing limits the memory that it takes.
 
 Where those proofs stop:
@@ -274,5 +314,6 @@ These are only tested too:
   rule that `Rule.parse` returns, so they don't cover how it takes `^`, `?_` or `permits_cycles`.
   tests/printing.tests prints every character and reads it back, and tests/message_model.tests
   checks messages and their turns on random chains.
-- **Speed.** The scripts in test/ time large inputs, large and tall stacks, and adding heads of
-  random shapes. They also print trees that are a million levels deep.
+- **Speed and memory.** The scripts in test/ time large inputs, large and tall stacks, and heads of
+  random shapes, with their names in each argument and in growing numbers. They also measure the
+  memory for passing large parts along, and print trees that are a million levels deep.
