@@ -85,10 +85,10 @@ fn Walk.fork(edit self, ways: Size) {
 }
 
 // `unread` has the parts of the term that are left, with the next one last. It's put back as it
-// was. A request may be too large to list its symbols, so it's only opened as far as the trie goes.
+// was, unless the walk gives up. A request may be too large to list its symbols, so it's only
+// opened as far as the trie goes.
 //
-// Before those, the heads have `skips` parts that are inside what a variable of the term stands
-// for.
+// Before those come `skips` parts of each head, which lie under one of the term's variables.
 fn HeadTrie.visit<T: Term>(
   self,
   branch: Size,

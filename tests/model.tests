@@ -364,7 +364,7 @@ test "random registries agree with the model" {
   }
 }
 
-test "so do those whose heads go past the 256 symbols that are indexed for choosing" {
+test "so do those whose heads go past the 256 symbols that are in the trie" {
   // The cut falls inside this constant, at its end, or a few symbols after it.
   long = Term { name: "Long", arguments: List.filled(each(250..=256), Term { name: "A" }) }
   var rng = random.new(long.arguments.size), endings = Map<Text, Int>()
