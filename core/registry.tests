@@ -72,3 +72,19 @@ test "heads that nest as deeply as is allowed are compared by their innermost pa
   expect blamed == heads[1]
   expect registry.chosen(heads[2].replace("?b", "Int")) == heads[2]
 }
+
+test "a head that's ambiguous with many is refused against the earliest" {
+  var registry = Registry<Int>.new()
+  for n in reverse 0..256 {
+    flags = List<Text>.filled_by(8, bit => if (n >> bit) % 2 == 1 { "On" } else { "?_" })
+    registry.add(Rule.parse(n, "Make(Env({flags.join(", ")}), S{n})"))
+  }
+
+  var blamed = "", example = ""
+  registry.add(Rule.parse(-1, "Make(Env(Off{", ?_".repeat(7)}), ?s)")) catch Overlap(overlap) {
+    (blamed, example) = ("{overlap.existing}", "{overlap.example}")
+  }
+
+  expect blamed == "Make(Env(?_, On, On, On, On, On, On, On), S254)"
+  expect example == "Make(Env(Off, On, On, On, On, On, On, On), S254)"
+}

@@ -36,3 +36,9 @@ test "a permitted cycle still needs the rest of its premises" {
   registry = registry_of([lazy, "node: Node <- Lazy(Node); File"])
   expect outcome(registry, "Node") == "no provider for File: Node -> File"
 }
+
+test "a cycle that's behind a permitted one is only reported if nothing else is wrong" {
+  lines: List<Str> = [lazy, "a: A <- Lazy(B); B", "b: B <- A", "app: App <- A; Mail"]
+  expect outcome(registry_of(lines), "App") == "no provider for Mail: App -> Mail"
+  expect outcome(registry_of(lines + ["mail: Mail"]), "App") == "A needs itself: App -> A -> B -> A"
+}

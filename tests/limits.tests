@@ -63,3 +63,17 @@ test "a message only leaves out part of a chain if that's two requests or more" 
   cut = failure(registry, request, Limits { max_requests: 7 }) else panic("it was resolved")
   expect "{cut}".ends_with("S(S(S(Z))) -> (2 more) -> Z")
 }
+
+test "a request is held to max_growth, and then to max_requests, before it's called missing" {
+  (max_growth, max_requests, opening) = each(
+    (0, 1, "requests keep growing (max_growth is 0)"),
+    (1, 1, "too many requests (max_requests is 1)"),
+    (1, 2, "no provider for Box(Gone) beneath layer 0"),
+  )
+
+  registry = registry_of(["app: App <- ^Box(Gone)"])
+  found =
+    failure(registry, "App", Limits { max_growth, max_requests }) else panic("it was resolved")
+  expect "{found}" == "{opening}: App -> Box(Gone)"
+  expect (found.beneath is not none) == (found.reason is :missing)
+}

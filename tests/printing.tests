@@ -1,5 +1,5 @@
 import json
-import providers { InvalidRule, Overlap, Pattern, Request, SyntaxError, Unresolved }
+import providers { InvalidRule, Overlap, Pattern, Registry, Request, Rule, SyntaxError, Unresolved }
 import ./helpers { registry_of }
 
 // The first and last code of each range of characters that README.md says are escaped.
@@ -77,4 +77,17 @@ test "a variable that's named _ is quoted, and no other name with an underscore 
   pattern = Pattern.node("_", [:variable("_"), :variable("__"), :variable("_a")])
   expect "{pattern}" == `_(?"_", ?__, ?_a)` and Pattern.parse("{pattern}") == pattern
   expect "{InvalidRule.unbound_variable("_")}" == `?"_" is in a premise but not in the head`
+}
+
+test "an outline escapes a request's name, but not its provider" {
+  name = "a\"\u{200b}"
+  var registry = Registry<Text>.new()
+  registry.add(Rule<Text>.parse(name, "?any"))
+  expect registry.resolve(Request(name)).outline() == `"a\"\u200b" by ` + name
+}
+
+test "a long request is cut after it's escaped, even inside an escape" {
+  start = "x".repeat(196)
+  tree = registry_of(["any: ?any"]).resolve(Request("{start}\u{200b}"))
+  expect tree.outline() == "\"{start}\\u2… by any"
 }

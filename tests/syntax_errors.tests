@@ -1,5 +1,5 @@
 import json
-import providers { Request, SyntaxError }
+import providers { Request, Rule, SyntaxError }
 import random
 
 fn error_in(source: Str) -> SyntaxError {
@@ -26,6 +26,20 @@ test "a source is quoted whole up to 200 bytes, and else only near the mistake" 
 test "a character that either end would split is left out" {
   expect "{error_in("{"é".repeat(100)} !{"é".repeat(100)}")}"
     == "expected the end at byte 201 of …\"{"é".repeat(49)} !{"é".repeat(49)}\"…"
+}
+
+test "a rule's first syntax error is reported, even after a premise that has a blank" {
+  (head, expected) = each(
+    ("Db", "expected a name at byte 308 of …\"{"A".repeat(99)},)\""),
+    ("Db(", "expected a name at byte 3 of \"Db(\""),
+  )
+
+  var message = ""
+  _ = Rule.parse(1, head, ["?_", " ^ Row({"A".repeat(300)},)"]) catch SyntaxError(error) {
+    message = "{error}"
+  }
+
+  expect message == expected
 }
 
 // Characters of each size, and some that grow when they're escaped.
