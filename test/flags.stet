@@ -55,11 +55,9 @@ fn main() {
   for has_variables in [false, true] {
     for is_name_first in [true, false] {
       spelling = Spelling { has_variables, is_name_first }
-      time = stopwatch.time(() => check_answers(spelling))
-      Log.line("{spelling}: {time.ms()} ms")
 
       // It should take a second at most. The rest is room for a slower machine.
-      if time > 2s { panic("that's too slow") }
+      stopwatch.run("{spelling}", () => check_answers(spelling), limit: 2s)
     }
   }
 }

@@ -55,14 +55,12 @@ fn Family.time(self, count: Size) -> Duration {
 }
 
 fn Family.keeps_pace(self) -> Bool {
-  // A busy machine can hold up one try.
-  for _ in 0..3 {
+  what = "heads like {@head(0).first_bytes(60)}"
+  stopwatch.passes_a_try(what, () => {
     (short, long) = (@time(few), @time(many))
-    Log.line("{short.ms()} ms and {long.ms()} ms for {@head(0).first_bytes(60)}")
-    if long <= short * max_ratio { return true }
-  }
-
-  false
+    Log.line("{short.ms()} ms and {long.ms()} ms for {what}")
+    long <= short * max_ratio
+  })
 }
 
 fn main() {

@@ -3,15 +3,21 @@
 import providers { Overlap, Registry, Request, Rule }
 import ./stopwatch
 
-// Adds a rule by each number, and returns the registry and the time that it took.
-fn million(head_for: fn(Int) -> Text) -> (Registry<Int>, Duration) {
-  var registry = Registry<Int>.new()
-  time = stopwatch.time(() => {
-    for n in 0..1_000_000 { registry.add(Rule.parse(n, head_for(n))) }
-  })
+fn add_a_million(edit registry: Registry<Int>, head_for: fn(Int) -> Text) {
+  for n in 0..1_000_000 { registry.add(Rule.parse(n, head_for(n))) }
+}
 
-  Log.line("a million like {head_for(7)}: {time.ms()} ms")
-  (registry, time)
+// It's seven seconds on a machine that adds the simplest heads within two.
+fn time_limit() -> Duration {
+  var registry = Registry<Int>.new()
+  simplest = stopwatch.time(() => add_a_million(edit registry, n => "Make(S{n})"))
+  max(7s, simplest * 7 / 2)
+}
+
+fn million_within(limit: Duration, head_for: fn(Int) -> Text) -> Registry<Int> {
+  var registry = Registry<Int>.new()
+  stopwatch.run("a million like {head_for(7)}", () => add_a_million(edit registry, head_for), limit)
+  registry
 }
 
 fn check_outline(registry: Registry<Int>, request: Str, provider: Int) {
@@ -39,11 +45,7 @@ fn check_tenants(take registry: Registry<Int>) {
 }
 
 fn main() {
-  // The limit is seven seconds on a machine that adds the simplest heads within two.
-  limit = max(7s, million(n => "Make(S{n})").1 * 7 / 2)
-  (tenants, time) = million(n => "Make(T{n % 100}, R{n / 100 % 100}, S{n / 10_000})")
-  check_tenants(tenants)
-  if time > limit or million(n => "Conv(A{n % 1_000}, B{n / 1_000})").1 > limit {
-    panic("that's too slow")
-  }
+  limit = time_limit()
+  check_tenants(million_within(limit, n => "Make(T{n % 100}, R{n / 100 % 100}, S{n / 10_000})"))
+  _ = million_within(limit, n => "Conv(A{n % 1_000}, B{n / 1_000})")
 }

@@ -79,14 +79,12 @@ fn Family.time(self, name_at: Size) -> Duration {
 }
 
 fn Family.is_even(self) -> Bool {
-  // A busy machine can hold up one try.
-  for _ in 0..3 {
+  what = "heads like {@shape(0).first_bytes(80)}"
+  stopwatch.passes_a_try(what, () => {
     times = List.filled_by(@others.size + 1, name_at => @time(name_at))
-    if times.all(time => times.all(other => time <= other * max_ratio)) { return true }
-    Log.line("{times} for {@shape(0).first_bytes(80)}")
-  }
-
-  false
+    Log.line("{times} for {what}")
+    times.all(time => times.all(other => time <= other * max_ratio))
+  })
 }
 
 fn main() {

@@ -5,6 +5,7 @@
 
 import providers { Overlap, Pattern, Registry, Rule }
 import random { Rng }
+import ./stopwatch
 
 // Adding takes a few times as long as reading, and a hundred times if it visits the other family.
 const max_slowdown = 20
@@ -49,24 +50,20 @@ fn can_share_a_registry(shapes: [Text]) -> Bool {
 
 // How many times as long it takes to add the heads as to read them.
 fn slowdown(heads: [Text]) -> Int {
-  start = Clock.monotonic()
-  rules = heads.map(head => Rule.parse(0, head))
-  halfway = Clock.monotonic()
-  var registry = Registry<Int>.new()
-  for rule in take rules { registry.add(rule) }
-  (Clock.monotonic() - halfway).micros() / (halfway - start).micros()
+  var rules = List<Rule<Int>>(), registry = Registry<Int>.new()
+  reading = stopwatch.time(() => { rules = heads.map(head => Rule.parse(0, head)) })
+  adding = stopwatch.time(() => {
+    // The rules are moved out of the list, so that no copying is timed.
+    for rule in replace(edit rules, []) { registry.add(rule) }
+  })
+
+  adding.micros() / reading.micros()
 }
 
 fn is_quick(shapes: [Text], count: Size) -> Bool {
   heads = heads_of(shapes, count)
-
-  // A busy machine can hold up one try.
-  for _ in 0..3 {
-    if slowdown(heads) <= max_slowdown { return true }
-  }
-
-  Log.line("too slow: {shapes.map(shape => shape.last_bytes(60)).join(" with ")}")
-  false
+  what = shapes.map(shape => shape.last_bytes(60)).join(" with ")
+  stopwatch.passes_a_try(what, () => slowdown(heads) <= max_slowdown)
 }
 
 fn main() {
