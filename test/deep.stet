@@ -44,6 +44,10 @@ fn request_for(shape: [Level], leaf: Request) -> Request {
 }
 
 fn main() {
+  lists = List.filled(levels - 1, Level { name: "L", before: 0, after: 0 })
+  expected = "L(".repeat(lists.size) + "A" + ")".repeat(lists.size)
+  if "{pattern_for(lists, :node("A", []))}" != expected { panic("a plain pattern's text is wrong") }
+
   var rng = random.new(1)
   for width in 1..=3 {
     shape = List.filled_by(levels, _ => random_level(edit rng, width))

@@ -3,6 +3,7 @@
 
 import providers { Limits, Overlap, Registry, Request, Rule, Stack, Unresolved }
 import unix
+import ./samples { counter }
 
 const max_bytes = 100_000_000
 
@@ -22,12 +23,6 @@ fn pass_through_a_tree(passed: Request) {
   registry.add(Rule.parse(1, "G(Z, ?p, ?r)"))
   tree = registry.resolve(Request("G", [counter(12), Request("P"), passed]))
   if tree.steps.size != 8_191 { panic("the tree is wrong") }
-}
-
-fn counter(count: Size) -> Request {
-  var request = Request("Z")
-  for _ in 0..count { request = Request("S", [request]) }
-  request
 }
 
 // Counts down through a wrapper to a rule with this premise, and returns how the search ends.
