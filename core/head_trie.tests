@@ -1,5 +1,3 @@
-import ./matching { bindings_for }
-import ./overlap { common_request }
 import ./request { Request }
 import ./small_world
 
@@ -9,40 +7,33 @@ fn index_of(heads: [Pattern]) -> HeadTrie {
   index
 }
 
-test "among all small heads, it offers just those that fit if variables needn't agree" {
-  heads = small_world.patterns(3)
-  loose_heads = heads.map(head => small_world.loosened(head))
-  index = index_of(heads)
-  ids = List<Size>.filled_by(heads.size, id => id)
-  for request in small_world.requests(3) {
-    expect index.search(request, max_forks: heads.size)?.sorted()
-      == ids.filter(id => bindings_for(loose_heads[id], request) is not none)
-  }
+fn HeadTrie.offers<T: Term>(self, term: T, max_forks: Size) -> List<Size> {
+  found = @search(term, max_forks) else panic("the trie gave up")
+  found.sorted()
 }
 
-test "among all small heads, it offers just those that overlap if variables needn't agree" {
+test "among all small heads, it offers just those that agree with a request or another head" {
   heads = small_world.patterns(3)
-  loose_heads = heads.map(head => small_world.loosened(head))
   index = index_of(heads)
-  ids = List<Size>.filled_by(heads.size, id => id)
-  for at, head in heads {
-    expect index.search(head, max_forks: heads.size)?.sorted()
-      == ids.filter(id => common_request(loose_heads[id], loose_heads[at]) is not none)
-  }
+  small_world.check_index(
+    heads,
+    request => index.offers(request, max_forks: heads.size),
+    head => index.offers(head, max_forks: heads.size),
+  )
 }
 
 test "a head is still offered if it's longer than what's indexed" {
   count = each(253, 254, 255, 256, 50_000)
   start = "T({"A, ".repeat(count)}"
   index = index_of([Pattern.parse("{start}B)"), Pattern.parse("{start}C)")])
-  expect index.search(Request.parse("{start}C)"), max_forks: 1)?.has(1) == true
+  expect index.offers(Request.parse("{start}C)"), max_forks: 1).has(1)
 }
 
 test "it gives up once it would fork too often" {
   texts: List<Str> = each(["P(A, A)", "P(A, ?_)", "P(?_, ?_)"], ["P(?a, ?a)", "P(?a, ?b)", "?_"])
   index = index_of(texts.map(text => Pattern.parse(text)))
-  expect index.search(Request.parse("P(A, A)"), max_forks: 2)?.sorted() == [0, 1, 2]
+  expect index.offers(Request.parse("P(A, A)"), max_forks: 2) == [0, 1, 2]
   expect index.search(Request.parse("P(A, A)"), max_forks: 1) is none
-  expect index.search(Pattern.blank, max_forks: 2)?.sorted() == [0, 1, 2]
+  expect index.offers(Pattern.blank, max_forks: 2) == [0, 1, 2]
   expect index.search(Pattern.blank, max_forks: 1) is none
 }

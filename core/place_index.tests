@@ -1,5 +1,3 @@
-import ./matching { bindings_for }
-import ./overlap { common_request }
 import ./small_world
 
 fn index_of(heads: [Pattern]) -> PlaceIndex {
@@ -17,26 +15,10 @@ fn PlaceIndex.offers<T: Term>(self, term: T) -> List<Size> {
   found
 }
 
-test "among all small heads, it offers just those that overlap if variables needn't agree" {
+test "among all small heads, it offers just those that agree with a request or another head" {
   heads = small_world.patterns(3)
-  loose_heads = heads.map(head => small_world.loosened(head))
   index = index_of(heads)
-  ids = List<Size>.filled_by(heads.size, id => id)
-  for at, head in heads {
-    expect index.offers(head)
-      == ids.filter(id => common_request(loose_heads[id], loose_heads[at]) is not none)
-  }
-}
-
-test "among all small heads, it offers just those that fit if variables needn't agree" {
-  heads = small_world.patterns(3)
-  loose_heads = heads.map(head => small_world.loosened(head))
-  index = index_of(heads)
-  ids = List<Size>.filled_by(heads.size, id => id)
-  for request in small_world.requests(3) {
-    expect index.offers(request)
-      == ids.filter(id => bindings_for(loose_heads[id], request) is not none)
-  }
+  small_world.check_index(heads, request => index.offers(request), head => index.offers(head))
 }
 
 test "a shortlist has the heads with the rarest name, and those with a variable at or above it" {

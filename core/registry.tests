@@ -1,6 +1,7 @@
 import ./small_world
 
-fn registry_of(heads: [Str]) -> Registry<Text> {
+// A registry that has a rule with no premises for each head.
+fn with_heads(heads: [Str]) -> Registry<Text> {
   var registry = Registry<Text>.new()
   for head in heads { registry.add(Rule<Text>.parse(head, head)) }
   registry
@@ -13,18 +14,18 @@ fn Registry.chosen(self, request: Str) -> Text? {
 test "the most specific head wins, in whatever order the rules came" {
   var heads: List<Str> = ["?any", "P(?a, ?b)", "P(?a, ?a)", "P(Int, Int)"]
   for at in 1..heads.size { heads.swap(at, each(0..=at)) }
-  registry = registry_of(heads)
+  registry = with_heads(heads)
   expect registry.chosen("Int") == "?any"
   expect registry.chosen("P(Int, Text)") == "P(?a, ?b)"
   expect registry.chosen("P(Text, Text)") == "P(?a, ?a)"
   expect registry.chosen("P(Int, Int)") == "P(Int, Int)"
 }
 
-expect registry_of([]).chosen("Int") is none
-expect registry_of(["P(?a, ?a)"]).chosen("P(Int, Text)") is none
+expect with_heads([]).chosen("Int") is none
+expect with_heads(["P(?a, ?a)"]).chosen("P(Int, Text)") is none
 
 test "an overlap is refused with an example, and changes nothing" {
-  var registry = registry_of(["P(Int, ?b)"])
+  var registry = with_heads(["P(Int, ?b)"])
   var message = ""
   registry.add(Rule<Text>.parse("", "P(?a, L(?b))")) catch Overlap(overlap) {
     message = "{overlap}"
@@ -36,12 +37,12 @@ test "an overlap is refused with an example, and changes nothing" {
 }
 
 test "heads that only differ in their variables' names are refused" {
-  expect registry_of(["Int", "Int"]) fails Overlap { .. }
-  expect registry_of(["P(?a, ?b)", "P(?b, ?a)"]) fails Overlap { .. }
+  expect with_heads(["Int", "Int"]) fails Overlap { .. }
+  expect with_heads(["P(?a, ?b)", "P(?b, ?a)"]) fails Overlap { .. }
 }
 
 test "a third head that covers an overlap doesn't excuse it" {
-  expect registry_of(["P(Int, Int)", "P(Int, ?b)", "P(?a, Int)"]) fails Overlap { .. }
+  expect with_heads(["P(Int, Int)", "P(Int, ?b)", "P(?a, Int)"]) fails Overlap { .. }
 }
 
 test "two small heads are refused just when they share requests and neither set is the smaller" {
@@ -52,7 +53,7 @@ test "two small heads are refused just when they share requests and neither set 
       firsts = Set.of(requests.filter(r => bindings_for(first, r) is not none).map(r => "{r}"))
       seconds = Set.of(requests.filter(r => bindings_for(second, r) is not none).map(r => "{r}"))
       var is_refused = false
-      _ = registry_of(["{first}", "{second}"]) catch Overlap(_) { is_refused = true }
+      _ = with_heads(["{first}", "{second}"]) catch Overlap(_) { is_refused = true }
       is_nested = firsts != seconds and (firsts.has_all(seconds) or seconds.has_all(firsts))
       expect is_refused == (firsts.has_any(seconds) and not is_nested)
     }
@@ -63,7 +64,7 @@ test "heads that nest as deeply as is allowed are compared by their innermost pa
   heads = ["P(?a, ?b)", "P(Int, ?b)", "P(Text, ?b)", "P(?a, Int)"].map(
     inner => "{"L(".repeat(998)}{inner}{")".repeat(998)}"
   )
-  var registry = registry_of([heads[0], heads[1], heads[2]])
+  var registry = with_heads([heads[0], heads[1], heads[2]])
   var blamed = ""
   registry.add(Rule<Text>.parse("", heads[3])) catch Overlap(overlap) {
     blamed = "{overlap.existing}"

@@ -1,9 +1,4 @@
-import ./rule { Rule }
-
-fn step(premises: List<Size>, permits_cycles: Bool = false) -> Step<Int> {
-  rule = Frozen.of(Rule.parse(0, "A", permits_cycles: permits_cycles))
-  Step { request: Request("A"), rule, bindings: Map(), premises }
-}
+import ./sample_steps { step }
 
 test "the check on a cycle that's found last refuses one that's open, broken or permitted" {
   steps = [step([1, 2]), step([0, 1]), step([0], permits_cycles: true)]

@@ -1,5 +1,7 @@
 // Every small pattern and request over a few names, for tests that try them all.
 
+import ./matching { bindings_for }
+import ./overlap { common_request }
 import ./pattern { Pattern }
 import ./request { Request }
 
@@ -25,7 +27,25 @@ pub fn requests(levels: Int) -> List<Request> {
 }
 
 // The same pattern with no blank and no variable used twice, which is how an index sees it.
-pub fn loosened(pattern: Pattern, place: Str = "") -> Pattern {
+fn loosened(pattern: Pattern, place: Str = "") -> Pattern {
   :node(name, arguments) = pattern else return :variable(place)
   :node(name, List.filled_by(arguments.size, at => loosened(arguments[at], "{place}.{at}")))
+}
+
+// Checks an index of these heads, whose ids are their positions. It has to offer just those that
+// match each small request, or overlap each head, if variables needn't agree.
+pub fn check_index(
+  heads: [Pattern],
+  for_request: fn(Request) -> List<Size>,
+  for_head: fn(Pattern) -> List<Size>,
+) {
+  loose = heads.map(head => loosened(head))
+  ids = List<Size>.filled_by(heads.size, id => id)
+  for request in requests(3) {
+    expect for_request(request) == ids.filter(id => bindings_for(loose[id], request) is not none)
+  }
+
+  for at, head in heads {
+    expect for_head(head) == ids.filter(id => common_request(loose[id], loose[at]) is not none)
+  }
 }

@@ -1,7 +1,4 @@
-fn step(premises: List<Size>, permits_cycles: Bool = false) -> Step<Int> {
-  rule = Frozen.of(Rule.parse(0, "A", permits_cycles: permits_cycles))
-  Step { request: Request("A"), rule, bindings: Map(), premises }
-}
+import ./sample_steps { step }
 
 test "the check on every tree refuses a cycle, unless a rule permits the premise that closes it" {
   expect is_buildable([step([]), step([0, 0])])
