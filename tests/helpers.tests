@@ -1,4 +1,4 @@
-import providers { Limits, Registry, Request, Rule, Stack, Tree, Unresolved }
+import providers { Limits, Registry, Request, Rule, Stack, SyntaxError, Tree, Unresolved }
 
 // Makes a registry from lines such as "pair: Show(P(?a, ?b)) <- Show(?a); Show(?b)". A rule
 // permits cycles if its name ends with "*".
@@ -31,12 +31,16 @@ pub fn outcome(registry: Registry<Text>, request: Str) -> Text {
   steps_of(registry.resolve(Request.parse(request))) catch Unresolved(failure) { "{failure}" }
 }
 
-pub fn failure(registry: Registry<Text>, request: Str, limits: Limits = Limits {}) -> Unresolved? {
-  _ = registry.resolve(Request.parse(request), limits) catch Unresolved(found) { return found }
-  none
+// The failure for a request that has to have one.
+pub fn failure(registry: Registry<Text>, request: Str, limits: Limits = Limits {}) -> Unresolved {
+  caught(() => registry.resolve(Request.parse(request), limits))
 }
 
 pub fn stack_failure(stack: Stack<Text>, request: Str, limits: Limits = Limits {}) -> Unresolved {
-  _ = stack.resolve(Request.parse(request), limits) catch Unresolved(found) { return found }
+  caught(() => stack.resolve(Request.parse(request), limits))
+}
+
+fn caught(resolve: fn() -> Tree<Text> fails Unresolved | SyntaxError) -> Unresolved {
+  _ = resolve() catch Unresolved(found) { return found }
   panic("it was resolved")
 }

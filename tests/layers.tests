@@ -82,7 +82,7 @@ test "a missing ^ premise says which layer it looked beneath" {
 }
 
 test "a lone registry is layer 0, with nothing beneath" {
-  found = failure(registry_of(["logged: Db <- ^Db"]), "Db") else panic("it was resolved")
+  found = failure(registry_of(["logged: Db <- ^Db"]), "Db")
   expect found.reason == :missing and found.layers == [0] and found.beneath == 0
   expect "{found}" == "no provider for Db beneath layer 0: Db -> Db"
 }

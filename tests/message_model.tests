@@ -5,12 +5,12 @@ import random { Rng }
 import ./helpers { failure, registry_of, stack_failure }
 
 // The places that a message has to show. Some may be outside the chain.
-fn required_places(stack: Stack<Text>, found: Unresolved) -> List<Int> {
+fn required_places(layers: [read Registry<Text>], found: Unresolved) -> List<Int> {
   last = found.chain.size - 1
   var places: List<Int> = [0, 1, 2, 3, 4, last]
   if found.reason is :missing | :circular {
     for at in last - 49..=last { places.push(at) }
-  } else if turn_of(stack, found) is some(turn) {
+  } else if turn_of(layers, found) is some(turn) {
     for at in turn - 4..=turn + 4 { places.push(at) }
   }
 
@@ -22,10 +22,10 @@ fn required_places(stack: Stack<Text>, found: Unresolved) -> List<Int> {
   places
 }
 
-fn turn_of(stack: Stack<Text>, found: Unresolved) -> Int? {
+fn turn_of(layers: [read Registry<Text>], found: Unresolved) -> Int? {
   rules = List.filled_by(found.chain.size - 1, at => {
     layer = found.layers[at]
-    choice = stack.layers[layer].choose(found.chain[at]) else panic("its layer has a rule for it")
+    choice = layers[layer].choose(found.chain[at]) else panic("its layer has a rule for it")
     "{layer}: {choice.rule.head} <- {choice.rule.premises}"
   })
 
@@ -45,8 +45,8 @@ fn shown_at(found: Unresolved, at: Int) -> Text {
 
 // Reads the message along the chain. It has to account for every place, and show just the required
 // ones and those that would be left out alone.
-fn check_message(stack: Stack<Text>, found: Unresolved) {
-  required = required_places(stack, found)
+fn check_message(layers: [read Registry<Text>], found: Unresolved) {
+  required = required_places(layers, found)
   listed = "{found}".cut_text(": ").1 else panic("a message has opening words")
   var at = 0
   for item in listed.split_text(" -> ") {
@@ -87,10 +87,7 @@ test "the message for either limit shows the turn, wherever it is" (seed: Int) {
   for size in 0..60 {
     request = spelled(random_word(edit rng, size))
     limits = Limits { max_growth: rng.below(10), max_requests: rng.below(80) }
-    check_message(
-      Stack.new(registry),
-      failure(registry, request, limits) else panic("it was resolved"),
-    )
+    check_message([registry], failure(registry, request, limits))
   }
 }
 
@@ -98,9 +95,9 @@ test "the message for a missing provider shows both ends of a chain of any lengt
   var rng = random.new(1)
   registry = letter_rules([])
   for size in 0..130 {
-    found = failure(registry, spelled(random_word(edit rng, size))) else panic("it was resolved")
+    found = failure(registry, spelled(random_word(edit rng, size)))
     expect found.reason == :missing
-    check_message(Stack.new(registry), found)
+    check_message([registry], found)
   }
 }
 
@@ -115,9 +112,9 @@ test "the message for a cycle shows where it starts, wherever that is" (seed: In
       "same: Back <- {spelled(word[start..])}",
     ])
 
-    found = failure(registry, spelled(word)) else panic("it was resolved")
+    found = failure(registry, spelled(word))
     expect found.reason == :circular
-    check_message(Stack.new(registry), found)
+    check_message([registry], found)
   }
 }
 
@@ -150,5 +147,7 @@ test "each kind of message follows the same rules when its chain goes through la
 }
 
 fn check_failure(stack: Stack<Text>, word: [Char], limits: Limits) {
-  check_message(stack, stack_failure(stack, spelled(word), limits))
+  var layers = List<read Registry<Text>>()
+  for layer in stack.layers { layers.push(layer.value) }
+  check_message(layers, stack_failure(stack, spelled(word), limits))
 }

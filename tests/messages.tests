@@ -28,7 +28,7 @@ test "a runaway's message shows the last rule to join it, though all have one pr
     "same: Schema(?a) <- Enc(Opt(?a))",
   ])
 
-  found = failure(registry, "App", Limits { max_growth: 5 }) else panic("it was resolved")
+  found = failure(registry, "App", Limits { max_growth: 5 })
   expect found.chain.size == 17 and found.turn == 7
   expect "{found}"
     == "requests keep growing (max_growth is 5): App -> Server -> Router -> Orders -> Repo -> "
@@ -39,7 +39,7 @@ test "a runaway's message shows the last rule to join it, though all have one pr
 
 test "a turn that's far from both ends is shown with four requests on each side" {
   limits = Limits { max_requests: 110 }
-  found = failure(line_that_then_grows(99), "S0", limits) else panic("it was resolved")
+  found = failure(line_that_then_grows(99), "S0", limits)
   expect found.chain.size == 111 and found.turn == 100
   expect "{found}"
     == "too many requests (max_requests is 110): S0 -> S1 -> S2 -> S3 -> S4 -> (91 more) -> "
@@ -49,14 +49,14 @@ test "a turn that's far from both ends is shown with four requests on each side"
 
 test "a chain that's stopped before any rule is chosen has no turn" {
   limits = Limits { max_requests: 0 }
-  found = failure(line_that_then_grows(99), "S0", limits) else panic("it was resolved")
+  found = failure(line_that_then_grows(99), "S0", limits)
   expect found.turn is none
   expect "{found}" == "too many requests (max_requests is 0): S0"
 }
 
 test "a single request between the first five and those around the turn is shown" {
   limits = Limits { max_growth: 7 }
-  found = failure(line_that_then_grows(9), "S0", limits) else panic("it was resolved")
+  found = failure(line_that_then_grows(9), "S0", limits)
   expect "{found}"
     == "requests keep growing (max_growth is 7): S0 -> S1 -> S2 -> S3 -> S4 -> S5 -> S6 -> S7 -> "
       + "S8 -> S9 -> F(A) -> F(L(A)) -> F(L(L(A))) -> F(L(L(L(A)))) -> F(L(L(L(L(A))))) -> "
@@ -66,7 +66,7 @@ test "a single request between the first five and those around the turn is shown
 test "the message for a missing provider shows the first five requests and the last fifty" {
   expect outcome(line_to(55), "S0") == "no provider for S55: {arrows(0, 55)}"
 
-  found = failure(line_to(56), "S0") else panic("it was resolved")
+  found = failure(line_to(56), "S0")
   expect found.chain.size == 57 and found.turn is none
   expect "{found}" == "no provider for S56: {arrows(0, 4)} -> (2 more) -> {arrows(7, 56)}"
 }
