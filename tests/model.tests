@@ -5,9 +5,9 @@ import providers { Limits, Overlap, Registry, Request, Rule, Stack, Tree, Unreso
 import random { Rng }
 
 // The name "?_" is a blank, and any other that starts with "?" is a variable.
-data Term { name: Text, arguments: List<Term> = [] }
+data PlainTerm { name: Text, arguments: List<PlainTerm> = [] }
 
-Term is Shown {
+PlainTerm is Shown {
   fn text(self) -> Text {
     if @arguments.is_empty() { return @name }
     "{@name}({@arguments.map(argument => "{argument}").join(", ")})"
@@ -16,8 +16,8 @@ Term is Shown {
 
 // The model keeps the rules of all layers in one list.
 data PlainRule {
-  head: Term,
-  premises: List<Term>,
+  head: PlainTerm,
+  premises: List<PlainTerm>,
   permits_cycles: Bool,
   // The positions of the premises that start with "^".
   carets: List<Int> = [],
@@ -25,54 +25,54 @@ data PlainRule {
 }
 
 // A request, and the layer that provides it. If none does, `beneath` is where a "^" sent it.
-data PlainStep { term: Term, layer: Size?, beneath: Size? = none }
+data PlainStep { term: PlainTerm, layer: Size?, beneath: Size? = none }
 
-fn Term.is_blank(self) -> Bool { @name == "?_" }
-fn Term.is_variable(self) -> Bool { @name.starts_with("?") and not @is_blank() }
+fn PlainTerm.is_blank(self) -> Bool { @name == "?_" }
+fn PlainTerm.is_variable(self) -> Bool { @name.starts_with("?") and not @is_blank() }
 
 // The head with a name invented for each blank, which is how heads are compared.
-fn Term.named(self, place: Str = "") -> Term {
-  if @is_blank() { return Term { name: "?blank{place}" } }
+fn PlainTerm.named(self, place: Str = "") -> PlainTerm {
+  if @is_blank() { return PlainTerm { name: "?blank{place}" } }
   arguments = List.filled_by(@arguments.size, at => @arguments[at].named("{place}.{at}"))
-  Term { name: @name, arguments }
+  PlainTerm { name: @name, arguments }
 }
 
-fn Term.depth(self) -> Int {
+fn PlainTerm.depth(self) -> Int {
   1 + (@arguments.map(argument => argument.depth()).max() else 0)
 }
 
 // What's in the term at each place where the pattern has a variable, if they agree elsewhere.
-fn places(pattern: Term, term: Term) -> List<(Text, Term)>? {
+fn places(pattern: PlainTerm, term: PlainTerm) -> List<(Text, PlainTerm)>? {
   if pattern.is_blank() { return [] }
   if pattern.is_variable() { return [(pattern.name, term)] }
   if pattern.name != term.name or pattern.arguments.size != term.arguments.size { return none }
-  var found = List<(Text, Term)>()
+  var found = List<(Text, PlainTerm)>()
   for at, argument in pattern.arguments { found += try places(argument, term.arguments[at]) }
   found
 }
 
-fn matches(pattern: Term, term: Term) -> Bool {
+fn matches(pattern: PlainTerm, term: PlainTerm) -> Bool {
   found = places(pattern, term) else return false
   found.all(a => found.all(b => a.0 != b.0 or a.1 == b.1))
 }
 
-fn filled(pattern: Term, values: [(Text, Term)]) -> Term {
+fn filled(pattern: PlainTerm, values: [(Text, PlainTerm)]) -> PlainTerm {
   if values.first_where(value => value.0 == pattern.name) is some(value) { return value.1 }
-  Term { name: pattern.name, arguments: pattern.arguments.map(part => filled(part, values)) }
+  PlainTerm { name: pattern.name, arguments: pattern.arguments.map(part => filled(part, values)) }
 }
 
-fn Term.mentions(self, variable: Text) -> Bool {
+fn PlainTerm.mentions(self, variable: Text) -> Bool {
   @name == variable or @arguments.any(argument => argument.mentions(variable))
 }
 
-fn Term.primed(self) -> Term {
-  if @is_variable() { return Term { name: "{@name}'" } }
-  Term { name: @name, arguments: @arguments.map(argument => argument.primed()) }
+fn PlainTerm.primed(self) -> PlainTerm {
+  if @is_variable() { return PlainTerm { name: "{@name}'" } }
+  PlainTerm { name: @name, arguments: @arguments.map(argument => argument.primed()) }
 }
 
 // Whether some request matches both heads, by the textbook's unification.
-fn overlaps(first: Term, second: Term) -> Bool {
-  var equations: List<(Term, Term)> = [(first, second.primed())]
+fn overlaps(first: PlainTerm, second: PlainTerm) -> Bool {
+  var equations: List<(PlainTerm, PlainTerm)> = [(first, second.primed())]
   while equations.pop() is some((left, right)) {
     if left == right { continue }
     if left.is_variable() {
@@ -91,7 +91,7 @@ fn overlaps(first: Term, second: Term) -> Bool {
 }
 
 // The position of the first rule that rules out a new head.
-fn first_conflict(rules: [PlainRule], head: Term, layer: Size) -> Int? {
+fn first_conflict(rules: [PlainRule], head: PlainTerm, layer: Size) -> Int? {
   rules.find_where(rule => {
     rule.layer == layer
       and overlaps(rule.head.named(), head.named())
@@ -110,7 +110,7 @@ fn best(rules: [PlainRule], step: PlainStep) -> Int? {
   rules.find_where(rule => rule.layer == layer and rule.head == winner)
 }
 
-fn look_up(rules: [PlainRule], term: Term, beneath: Size? = none) -> PlainStep {
+fn look_up(rules: [PlainRule], term: PlainTerm, beneath: Size? = none) -> PlainStep {
   layers = rules.filter(rule => matches(rule.head, term)).map(rule => rule.layer)
   layer = layers.filter(each => not (beneath is some(own) and each >= own)).max()
   PlainStep { term, layer, beneath: if layer is none { beneath } else { none } }
@@ -130,24 +130,33 @@ fn permits(rules: [PlainRule], step: PlainStep) -> Bool {
 
 const max_growth = 2
 
+// The last two have the limit that was passed.
+type PlainReason = missing | circular | growing(Size) | too_many(Size)
+
 // What's wrong with the last request of a chain, if anything.
-fn trouble(rules: [PlainRule], chain: [PlainStep]) -> Text? {
+fn trouble(rules: [PlainRule], chain: [PlainStep]) -> PlainReason? {
   last = chain[chain.size - 1]
   if chain[..chain.size - 1].find(last) is some(start) {
-    return if chain[start..].any(step => permits(rules, step)) { none } else { "circular" }
+    return if chain[start..].any(step => permits(rules, step)) { none } else { :circular }
   }
 
-  if last.term.depth() > chain[0].term.depth() + max_growth { return "growing({max_growth})" }
-  if best(rules, last) is none { "missing" } else { none }
+  if last.term.depth() > chain[0].term.depth() + max_growth { return :growing(max_growth) }
+  if best(rules, last) is none { :missing } else { none }
 }
 
 // `layers` are those that a failure should give for the chain.
-data Stop { reason: Text, chain: List<Term>, layers: List<Size>, beneath: Size?, turn: Size? }
+data Stop {
+  reason: PlainReason,
+  chain: List<PlainTerm>,
+  layers: List<Size>,
+  beneath: Size?,
+  turn: Size?,
+}
 
-fn stop_at(rules: [PlainRule], reason: Text, chain: [PlainStep]) -> Stop {
-  provided = if reason == "circular" { chain } else { chain[..chain.size - 1] }
+fn stop_at(rules: [PlainRule], reason: PlainReason, chain: [PlainStep]) -> Stop {
+  provided = if reason == :circular { chain } else { chain[..chain.size - 1] }
   var turn: Size? = none
-  if reason != "circular" and reason != "missing" {
+  if reason != :circular and reason != :missing {
     used = provided.map(step => best(rules, step))
     for at, rule in used {
       if not used[..at].has(rule) { turn = at }
@@ -158,12 +167,12 @@ fn stop_at(rules: [PlainRule], reason: Text, chain: [PlainStep]) -> Stop {
     reason,
     chain: chain.map(step => step.term),
     layers: provided.filter_map(step => step.layer),
-    beneath: if reason == "missing" { chain[chain.size - 1].beneath } else { none },
+    beneath: if reason == :missing { chain[chain.size - 1].beneath } else { none },
     turn,
   }
 }
 
-type Walk {
+type PlainSearch {
   max_requests: Size,
   // The different steps that have come up.
   seen: List<PlainStep> = [],
@@ -172,7 +181,7 @@ type Walk {
 }
 
 // The first chain that starts with this one and ends in trouble, other than a hidden cycle.
-fn Walk.first_stop(
+fn PlainSearch.first_stop(
   edit self,
   rules: [PlainRule],
   chain: List<PlainStep>,
@@ -181,8 +190,8 @@ fn Walk.first_stop(
   last = chain[chain.size - 1]
   is_new = not @seen.has(last)
   reason = trouble(rules, chain)
-  if is_new and @seen.size == @max_requests and reason != "growing({max_growth})" {
-    return stop_at(rules, "too_many({@max_requests})", chain)
+  if is_new and @seen.size == @max_requests and reason != :growing(max_growth) {
+    return stop_at(rules, :too_many(@max_requests), chain)
   }
 
   if reason is some(found) {
@@ -210,8 +219,8 @@ fn leads_to(rules: [PlainRule], start: PlainStep, target: PlainStep) -> Bool {
   reached.has(target)
 }
 
-fn term_for(request: Request) -> Term {
-  Term { name: request.name.value, arguments: request.arguments.map(term_for) }
+fn term_for(request: Request) -> PlainTerm {
+  PlainTerm { name: request.name.value, arguments: request.arguments.map(term_for) }
 }
 
 fn check_tree(rules: [PlainRule], root: PlainStep, tree: Tree<Int>) {
@@ -246,7 +255,7 @@ fn check_chain(rules: [PlainRule], root: PlainStep, chain: [PlainStep]) {
 // What the model is compared with.
 type Subject = alone(Registry<Int>) | stacked(Stack<Int>)
 
-fn Subject.resolve(self, term: Term, max_requests: Size) -> Tree<Int> {
+fn Subject.resolve(self, term: PlainTerm, max_requests: Size) -> Tree<Int> {
   request = Request.parse("{term}")
   limits = Limits { max_growth, max_requests }
   match self {
@@ -256,20 +265,52 @@ fn Subject.resolve(self, term: Term, max_requests: Size) -> Tree<Int> {
 }
 
 fn stop_for(failure: Unresolved) -> Stop {
-  Unresolved { reason, chain, layers, beneath, turn } = failure
-  Stop { reason: "{reason}", chain: chain.map(term_for), layers, beneath, turn }
+  Unresolved { chain, layers, beneath, turn, .. } = failure
+  reason: PlainReason = match failure.reason {
+    :missing => :missing
+    :circular => :circular
+    :growing(limit) => :growing(limit)
+    :too_many(limit) => :too_many(limit)
+  }
+
+  Stop { reason, chain: chain.map(term_for), layers, beneath, turn }
+}
+
+// How a comparison ended. The tests count these, to show that they meet each kind.
+type Ending =
+  // A rule wasn't added.
+  | refused
+  | tree
+  // The tree has a cycle.
+  | permitted
+  | missing
+  // It's a "^" premise that's missing.
+  | beneath
+  | circular
+  // The forbidden cycle was behind a permitted one.
+  | hidden
+  | growing
+  | too_many
+
+fn ending_for(stop: Stop) -> Ending {
+  match stop.reason {
+    :missing => if stop.beneath is none { :missing } else { :beneath }
+    :circular => :circular
+    :growing(_) => :growing
+    :too_many(_) => :too_many
+  }
 }
 
 // Resolves a request both ways, and returns how it ended.
 fn compare(
   rules: [PlainRule],
   subject: Subject,
-  term: Term,
+  term: PlainTerm,
   max_requests: Size = 1_000_000,
-) -> Text {
+) -> Ending {
   root = look_up(rules, term)
-  var walk = Walk { max_requests }
-  expected = walk.first_stop(rules, [root], is_revisit: false)
+  var search = PlainSearch { max_requests }
+  expected = search.first_stop(rules, [root], is_revisit: false)
   tree = subject.resolve(term, max_requests) catch Unresolved(failure) {
     stop = stop_for(failure)
     steps = List.filled_by(stop.layers.size, at => {
@@ -279,18 +320,18 @@ fn compare(
     check_chain(rules, root, steps)
     if expected is none {
       // Any of the hidden cycles may be the one that's shown.
-      expect walk.has_hidden_cycle and stop == stop_at(rules, "circular", steps)
-      expect trouble(rules, steps) == "circular"
-      return "hidden"
+      expect search.has_hidden_cycle and stop == stop_at(rules, :circular, steps)
+      expect trouble(rules, steps) == :circular
+      return :hidden
     }
 
     expect stop == expected
-    return if stop.beneath is none { stop.reason.cut('(').0 } else { "beneath" }
+    return ending_for(stop)
   }
 
-  expect expected is none and not walk.has_hidden_cycle
+  expect expected is none and not search.has_hidden_cycle
   check_tree(rules, root, tree)
-  if tree.outline().contains("(cycle)") { "permitted" } else { "tree" }
+  if tree.outline().contains("(cycle)") { :permitted } else { :tree }
 }
 
 fn real_rule(provider: Int, rule: PlainRule) -> Rule<Int> {
@@ -319,18 +360,18 @@ fn add_to_both(edit rules: List<PlainRule>, edit registry: Registry<Int>, rule: 
   true
 }
 
-fn atoms(names: [Str]) -> List<Term> { names.map(name => Term { name }) }
+fn atoms(names: [Str]) -> List<PlainTerm> { names.map(name => PlainTerm { name }) }
 
-fn random_term(edit rng: Rng, levels: Int, leaves: [Term]) -> Term {
+fn random_term(edit rng: Rng, levels: Int, leaves: [PlainTerm]) -> PlainTerm {
   count = if levels == 1 { 0 } else { rng.below(3) }
   if count == 0 { return leaves[rng.below(leaves.size)] }
-  Term {
+  PlainTerm {
     name: "F",
     arguments: List.filled_by(count, _ => random_term(edit rng, levels - 1, leaves)),
   }
 }
 
-fn random_rule(edit rng: Rng, constants: [Term]) -> PlainRule {
+fn random_rule(edit rng: Rng, constants: [PlainTerm]) -> PlainRule {
   variables = atoms(["?x", "?y"])
   head = random_term(edit rng, 3, constants + variables + atoms(["?_"]))
   leaves = constants + variables.filter(variable => head.mentions(variable.name))
@@ -339,11 +380,11 @@ fn random_rule(edit rng: Rng, constants: [Term]) -> PlainRule {
 }
 
 // Builds a random registry over these constants, resolves a few requests, and counts the endings.
-fn compare_at_random(edit rng: Rng, constants: [Term], edit endings: Map<Text, Int>) {
+fn compare_at_random(edit rng: Rng, constants: [PlainTerm], edit endings: Map<Ending, Int>) {
   var registry = Registry<Int>.new(), rules = List<PlainRule>()
   for _ in 0..12 {
     if not add_to_both(edit rules, edit registry, random_rule(edit rng, constants)) {
-      endings.increment("refused")
+      endings.increment(:refused)
     }
   }
 
@@ -355,24 +396,28 @@ fn compare_at_random(edit rng: Rng, constants: [Term], edit endings: Map<Text, I
 }
 
 test "random registries agree with the model" {
-  var rng = random.new(1), endings = Map<Text, Int>()
+  var rng = random.new(1), endings = Map<Ending, Int>()
   for _ in 0..1_000 { compare_at_random(edit rng, atoms(["A", "B"]), edit endings) }
 
   // The comparison would show little if some ending were rare.
-  for ending in ["refused", "tree", "permitted", "missing", "circular", "growing", "too_many"] {
-    expect endings[ending] >= 50
+  for ending in Ending.all {
+    if ending is not :beneath | :hidden { expect endings[ending] >= 50 }
   }
 }
 
 test "so do those whose heads go past the 256 symbols that are in the trie" {
   // The cut falls inside this constant, at its end, or a few symbols after it.
-  long = Term { name: "Long", arguments: List.filled(each(250..=256), Term { name: "A" }) }
-  var rng = random.new(long.arguments.size), endings = Map<Text, Int>()
-  for _ in 0..30 {
-    compare_at_random(edit rng, [Term { name: "A" }, long], edit endings)
+  long = PlainTerm {
+    name: "Long",
+    arguments: List.filled(each(250..=256), PlainTerm { name: "A" }),
   }
 
-  expect ["refused", "tree", "missing"].all(ending => endings.has(ending))
+  var rng = random.new(long.arguments.size), endings = Map<Ending, Int>()
+  for _ in 0..30 {
+    compare_at_random(edit rng, [PlainTerm { name: "A" }, long], edit endings)
+  }
+
+  expect endings.has(:refused) and endings.has(:tree) and endings.has(:missing)
 }
 
 test "wide heads with many repeated variables are refused as the model says" (
@@ -383,7 +428,11 @@ test "wide heads with many repeated variables are refused as the model says" (
   var leaves = atoms(["A", "?x", "?y", "?z"])
   if has_blanks { leaves += atoms(["?_", "?_"]) }
   for _ in 0..30 {
-    head = Term { name: "T", arguments: List.filled_by(4, _ => random_term(edit rng, 2, leaves)) }
+    head = PlainTerm {
+      name: "T",
+      arguments: List.filled_by(4, _ => random_term(edit rng, 2, leaves)),
+    }
+
     _ = add_to_both(edit rules, edit registry, PlainRule {
       head,
       premises: [],
@@ -394,28 +443,33 @@ test "wide heads with many repeated variables are refused as the model says" (
 
 test "every graph of three requests, with every choice of permits, agrees with the model" {
   lists: List<Str> = ["", "A", "B", "C", "AB", "BA", "AC", "CA", "BC", "CB"]
-  var endings = Map<Text, Int>()
+  var endings = Map<Ending, Int>()
   for code in 0..8_000 {
     var registry = Registry<Int>.new(), rules = List<PlainRule>(), rest = code
     for name in ["A", "B", "C"] {
-      premises = lists[rest % 10].char_list().map(letter => Term { name: "{letter}" })
-      rule = PlainRule { head: Term { name }, premises, permits_cycles: rest % 20 >= 10 }
+      premises = lists[rest % 10].char_list().map(letter => PlainTerm { name: "{letter}" })
+      rule = PlainRule { head: PlainTerm { name }, premises, permits_cycles: rest % 20 >= 10 }
       registry.add(real_rule(rules.size, rule))
       rules.push(rule)
       rest /= 20
     }
 
     for max_requests in 1..=3 {
-      endings.increment(compare(rules, :alone(registry), Term { name: "A" }, max_requests))
+      endings.increment(compare(rules, :alone(registry), PlainTerm { name: "A" }, max_requests))
     }
   }
 
-  expect endings.has("hidden")
+  expect endings.has(:hidden)
 }
 
 // Draws a rule with `random_rule`, or else one over the constants alone, since those share steps
 // and make cycles far more often. Above layer 0, half of its premises have a "^".
-fn random_layered_rule(edit rng: Rng, constants: [Term], is_flat: Bool, layer: Size) -> PlainRule {
+fn random_layered_rule(
+  edit rng: Rng,
+  constants: [PlainTerm],
+  is_flat: Bool,
+  layer: Size,
+) -> PlainRule {
   var rule = random_rule(edit rng, constants)
   rule.layer = layer
   if is_flat {
@@ -455,12 +509,12 @@ fn random_stack(edit rng: Rng, edit rules: List<PlainRule>, is_flat: Bool) -> St
   stack
 }
 
-fn random_root(edit rng: Rng, is_flat: Bool) -> Term {
+fn random_root(edit rng: Rng, is_flat: Bool) -> PlainTerm {
   random_term(edit rng, if is_flat { 1 } else { 3 }, atoms(["A", "B", "C"]))
 }
 
 test "random stacks agree with the model" {
-  var rng = random.new(1), endings = Map<Text, Int>()
+  var rng = random.new(1), endings = Map<Ending, Int>()
   for round in 0..4_000 {
     is_flat = round % 2 == 0
     var rules = List<PlainRule>()
@@ -475,15 +529,13 @@ test "random stacks agree with the model" {
     }
   }
 
-  for ending in [
-    "tree", "permitted", "missing", "beneath", "circular", "hidden", "growing", "too_many",
-  ] {
-    expect endings[ending] >= 20
+  for ending in Ending.all {
+    if ending is not :refused { expect endings[ending] >= 20 }
   }
 }
 
 // All that a caller can read of the tree or the failure.
-fn whole_answer(stack: Stack<Int>, root: Term, max_requests: Size) -> Text {
+fn whole_answer(stack: Stack<Int>, root: PlainTerm, max_requests: Size) -> Text {
   tree = Subject.stacked(stack).resolve(root, max_requests) catch Unresolved(failure) {
     return "{stop_for(failure)} {failure}"
   }
@@ -499,17 +551,17 @@ test "a new top layer changes nothing, unless it matches a request that came up 
   var rng = random.new(2), compared = 0
   for round in 0..3_000 {
     is_flat = round % 2 == 0
-    var rules = List<PlainRule>(), walk = Walk { max_requests: rng.below(12) }
+    var rules = List<PlainRule>(), search = PlainSearch { max_requests: rng.below(12) }
     stack = random_stack(edit rng, edit rules, is_flat)
     root = random_root(edit rng, is_flat)
-    stop = walk.first_stop(rules, [look_up(rules, root)], is_revisit: false)
-    came_up = walk.seen.map(step => step.term) + (stop?.chain else [])
+    stop = search.first_stop(rules, [look_up(rules, root)], is_revisit: false)
+    came_up = search.seen.map(step => step.term) + (stop?.chain else [])
 
     known = rules.size
     top = random_layer(edit rng, edit rules, rng.below(2) == 0, stack.layers.size)
     if rules[known..].any(rule => came_up.any(term => matches(rule.head, term))) { continue }
-    expect whole_answer(stack.with_layer(top), root, walk.max_requests)
-      == whole_answer(stack, root, walk.max_requests)
+    expect whole_answer(stack.with_layer(top), root, search.max_requests)
+      == whole_answer(stack, root, search.max_requests)
     if rules.size > known { compared += 1 }
   }
 
