@@ -2,6 +2,7 @@
 
 pub module
 
+import ./core/limits
 import ./core/matching
 import ./core/pattern
 import ./core/registry
@@ -28,7 +29,7 @@ pub type Overlap = registry.Overlap
 pub type Choice<Provider: Owned> = registry.Choice<Provider>
 pub type Bindings = matching.Bindings
 
-pub type Limits = search.Limits
+pub type Limits = limits.Limits
 pub type Tree<Provider: Owned> = tree.Tree<Provider>
 pub type Step<Provider: Owned> = tree.Step<Provider>
 pub type Unresolved = unresolved.Unresolved

@@ -1,12 +1,13 @@
 // A set of rules in which every request has at most one best match.
 
 import ./head_index { HeadIndex }
+import ./limits { Limits }
 import ./matching { Bindings, bindings_for, binds_just, fits, matches, share_a_request }
 import ./overlap { common_request }
 import ./pattern { Pattern }
 import ./request { Request }
 import ./rule { Rule }
-import ./search { Limits }
+import ./search
 import ./specificity { covers, is_more_specific }
 import ./stack_view { StackView }
 import ./tree { Tree }

@@ -2,6 +2,7 @@
 // so a chain can be longer than the stack would allow.
 
 import graph
+import ./limits { Limits }
 import ./matching { fill, fits }
 import ./pattern { Pattern }
 import ./registry { Choice }
@@ -11,16 +12,6 @@ import ./tree { Step, Tree, are_different, arrange, asks_for, needs_of }
 import ./unresolved { Reached, Reason, Unresolved, is_one_more_than }
 
 part lemmas/search
-
-// Rules can compute anything, so no test can tell whether a growing request will ever stop. These
-// say when to give up.
-pub data Limits {
-  // How many levels deeper than the first request another may be.
-  max_growth: Size = 1_000,
-  // How many steps there may be. This stops requests that grow too slowly for the other limit, as a
-  // binary counter does.
-  max_requests: Size = 1_000_000,
-}
 
 type Search<Provider: Owned> {
   limits: Limits,

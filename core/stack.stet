@@ -1,9 +1,10 @@
 // Registries in layers, where a higher one overrides those beneath it.
 
+import ./limits { Limits }
 import ./matching { binds_just, fits }
 import ./registry { Choice, Registry }
 import ./request { Request }
-import ./search { Limits }
+import ./search
 import ./stack_view { StackView }
 import ./tree { Tree }
 import ./unresolved { Unresolved }

@@ -1,11 +1,11 @@
 // The answer to a request: which rule provides it, which provide that rule's premises, and so on.
 
 import graph { Graph }
+import ./limits { Limits }
 import ./matching { Bindings, binds_just, fits }
 import ./pattern { Pattern }
 import ./request { Request }
 import ./rule { Rule }
-import ./search { Limits }
 import ./stack_view { Provided, StackView }
 
 // Deeper lines of an outline give their level as a number, or a long chain would be mostly spaces.

@@ -1,7 +1,7 @@
 // Why a request has no tree.
 
+import ./limits { Limits }
 import ./request { Request }
-import ./search { Limits }
 import ./stack_view { Provided, StackView }
 
 // How many requests a message shows from the start of a chain.
