@@ -9,8 +9,6 @@ import ./id_set { IdSet }
 import ./pattern { Pattern }
 import ./term { Term, agree }
 
-part lemmas/place_index
-
 // Once a shortlist is this short, it isn't worth looking for a rarer name.
 const short_enough = 8
 
@@ -25,6 +23,20 @@ type Named { ids: IdSet = IdSet(), arguments: List<Place> }
 // Whether the head has been added under this id.
 pub spec fn PlaceIndex.holds(self, head: Pattern, id: Size) -> Bool {
   @all.has(id) and holds(@root, head, id)
+}
+
+// Whether each part of the pattern is recorded under this id, at the place where it stands.
+spec fn holds(place: Place, pattern: Pattern, id: Size) -> Bool {
+  match pattern {
+    :variable(_) | :blank => place.variables.has(id)
+    :node(name, arguments) => {
+      place.named.get((name, arguments.size)) is some(named)
+        and named.ids.has(id)
+        and every at, argument in arguments {
+          at < named.arguments.size and holds(named.arguments[at], argument, id)
+        }
+    }
+  }
 }
 
 // Whether the ids include those of all the heads that agree with the term.
