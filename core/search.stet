@@ -9,7 +9,7 @@ import ./registry { Choice }
 import ./request { Fingerprint, Request }
 import ./stack_view { Provided, StackView }
 import ./tree { Step, Tree, are_different, arrange, asks_for, needs_of }
-import ./unresolved { Reached, Reason, Unresolved, is_one_more_than }
+import ./unresolved { Reason, Unresolved, all_come_from, has_step_for, is_one_more_than }
 
 part lemmas/search
 

@@ -266,8 +266,8 @@ proof fn steps_are_counted<Provider: Owned>(
   require search.is_new(choice, next, beneath, stack)
   claim is_one_more_than(search.steps.size, next, beneath, search.root, stack)
 
-  others = Reached { all: search.steps.map(step => step.provided()) }
-  prove others.come_from(search.root, stack) and not others.has_step_for(next, beneath, stack)
+  others = search.steps.map(step => step.provided())
+  prove all_come_from(others, search.root, stack) and not has_step_for(others, next, beneath, stack)
 }
 
 // The path to a forbidden cycle, and then once around it, is a circular chain.

@@ -55,23 +55,6 @@ pub spec fn Unresolved.has_true_reason<Provider: Owned>(
   }
 }
 
-// Whether the root leads to this many different steps, and `next` comes to none of them.
-pub spec fn is_one_more_than<Provider: Owned>(
-  count: Size,
-  next: Request,
-  beneath: Size?,
-  root: Request,
-  stack: StackView<Provider>,
-) -> Bool {
-  opaque
-
-  any others: Reached {
-    others.all.size == count
-      and others.come_from(root, stack)
-      and not others.has_step_for(next, beneath, stack)
-  }
-}
-
 pub spec fn Unresolved.provided(self, at: Int) -> Provided {
   require 0 <= at < min(@chain.size, @layers.size)
 
@@ -84,29 +67,44 @@ pub spec fn Unresolved.before(self, at: Int) -> Provided? {
   if at == 0 { none } else { @provided(at - 1) }
 }
 
-pub spec data Reached { all: List<Provided> }
+// Whether the root leads to this many different steps, and `next` comes to none of them.
+pub spec fn is_one_more_than<Provider: Owned>(
+  count: Size,
+  next: Request,
+  beneath: Size?,
+  root: Request,
+  stack: StackView<Provider>,
+) -> Bool {
+  opaque
 
-// Whether looking up the request would come to one of these.
-pub spec fn Reached.has_step_for<Provider: Owned>(
-  self,
+  any others: List<Provided> {
+    others.size == count
+      and all_come_from(others, root, stack)
+      and not has_step_for(others, next, beneath, stack)
+  }
+}
+
+// Whether the steps are all different, and each is the root or is needed by an earlier one.
+pub spec fn all_come_from<Provider: Owned>(
+  steps: [Provided],
+  root: Request,
+  stack: StackView<Provider>,
+) -> Bool {
+  every at, step in steps {
+    (every earlier in 0..at { steps[earlier] != step })
+      and (stack.leads_to(root, none, step)
+        or any earlier in 0..at { stack.leads_to(root, steps[earlier], step) })
+  }
+}
+
+// Whether looking up the request would come to one of the steps.
+pub spec fn has_step_for<Provider: Owned>(
+  steps: [Provided],
   request: Request,
   beneath: Size?,
   stack: StackView<Provider>,
 ) -> Bool {
-  any own in @all {
-    own.request == request and stack.is_highest(own.layer, request, beneath)
-  }
-}
-
-// Whether these are all different, and each is the root or is needed by an earlier one.
-pub spec fn Reached.come_from<Provider: Owned>(
-  self,
-  root: Request,
-  stack: StackView<Provider>,
-) -> Bool {
-  every at, step in @all {
-    (every earlier in 0..at { @all[earlier] != step })
-      and (stack.leads_to(root, none, step)
-        or any earlier in 0..at { stack.leads_to(root, @all[earlier], step) })
+  any step in steps {
+    step.request == request and stack.is_highest(step.layer, request, beneath)
   }
 }
