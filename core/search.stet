@@ -6,8 +6,9 @@ import ./limits { Limits }
 import ./matching { fill, fits }
 import ./pattern { Pattern }
 import ./registry { Choice }
-import ./request { Fingerprint, Request }
+import ./request { Request }
 import ./stack_view { Provided, StackView }
+import ./step_index { StepIndex }
 import ./tree { Step, Tree, are_different, arrange, asks_for, needs_of }
 import ./unresolved { Reason, Unresolved, all_come_from, has_step_for, is_one_more_than }
 
@@ -21,9 +22,7 @@ type Search<Provider: Owned> {
   steps: List<Step<Provider>> = [],
   // One for each step.
   visits: List<Visit> = [],
-  // The step that a request comes to when it may look in this many layers. A step is always listed
-  // for the layers up to its own, which is how lookups from different heights share it.
-  positions: Map<(Fingerprint, Size), Size> = Map(),
+  index: StepIndex = StepIndex(),
 }
   claim @visits.size == @steps.size
   claim every at, visit in @visits {
@@ -39,9 +38,6 @@ type Visit {
   is_open: Bool = true,
 }
 
-// A lookup comes to a step that's already there, or else to the rule for a new one, if any.
-type Lookup<Provider: Owned> = known(Size) | new(Choice<Provider>?)
-
 pub fn resolve<Provider: Owned>(
   stack: StackView<Provider>,
   request: Request,
@@ -52,8 +48,7 @@ pub fn resolve<Provider: Owned>(
   claim if fails Unresolved(failure) { failure.is_true_of(stack, request, limits) }
 
   var search = Search<Provider> { limits, root: proof_only(request), root_depth: request.depth }
-  choice = stack.choose(request, beneath: none)
-  var current: Size? = search.open(stack, request, choice, parent: none, beneath: none)
+  var current: Size? = search.look_up(stack, request, parent: none, beneath: none)
   while current is some(position) {
     invariant search.is_sound(current) and search.steps.size > 0
 
@@ -94,47 +89,55 @@ fn Search.advance(edit self, stack: StackView<Provider>, current: Size) -> Size?
   request = fill(premise, step.bindings)
   beneath = step.rule.beneath(step.premises.size, step.layer)
   proof premise_is_needed(stack, step, step.premises.size, request)
-  match @look_up(stack, request, beneath) {
-    :known(known) => {
-      if @closes_forbidden_cycle(current, known) {
-        path = @path_to(current)
-        proof cycle_is_forbidden(self, stack, current, known, path)
-        fail @circular_along(path + [known])
-      }
-
-      @steps[current].premises.push(known)
-      current
-    }
-    :new(choice) => {
-      opened = @open(stack, request, choice, current, beneath)
-      @steps[current].premises.push(opened)
-      opened
-    }
+  steps_before = @steps.size
+  found = @look_up(stack, request, current, beneath)
+  is_shared = found < steps_before
+  if is_shared and @closes_forbidden_cycle(current, found) {
+    path = @path_to(current)
+    proof cycle_is_forbidden(self, stack, current, found, path)
+    fail @circular_along(path + [found])
   }
+
+  @steps[current].premises.push(found)
+  if is_shared { current } else { found }
 }
 
-// Only chooses a rule the first time that a request is looked up in the same layers.
+// Returns the position of the step that provides the request, which is opened if it's new. A rule
+// is only chosen the first time that a request is looked up in the same layers.
 fn Search.look_up(
   edit self,
   stack: StackView<Provider>,
   request: Request,
+  parent: Size?,
   beneath: Size?,
-) -> Lookup<Provider> {
-  proved require @is_faithful(stack)
-  claim @is_faithful(stack)
-  claim match result {
-    :known(known) => known < @steps.size
-      and @steps[known].request == request
-      and stack.finds(@steps[known].provided(), beneath)
-    :new(choice) => @is_new(choice, request, beneath, stack)
+) -> Size {
+  proved require @is_faithful(stack) and @descends_from(@root, stack)
+  proved require @calls_for(parent, request, beneath, stack)
+  claim if fails Unresolved(failure) { failure.is_true_of(stack, @root, @limits) }
+  claim if succeeds { @is_faithful(stack) and @descends_from(@root, stack) }
+  claim if succeeds {
+    result < @steps.size
+      and @steps[result].request == request
+      and stack.finds(@steps[result].provided(), beneath)
   }
 
-  key = (request.fingerprint(), stack.reach(beneath))
-  if @positions.get(key) is some(known) { return :known(known) }
-  choice = stack.choose(request, beneath) else return :new(none)
-  known = @positions.get((request.fingerprint(), choice.layer + 1)) else return :new(choice)
-  @positions[key] = known
-  :known(known)
+  if @index.recall(stack, request, beneath) is some(known) { return known }
+
+  proof stop_is_real(self, stack, parent, request, beneath)
+  choice = stack.choose(request, beneath) else {
+    proof steps_are_counted(self, stack, request, beneath, none)
+    @check_limits(request, parent)
+    fail @stopped(:missing, parent, request, beneath)
+  }
+
+  position = @index.find_step(request, choice.layer) else {
+    proof steps_are_counted(self, stack, request, beneath, choice)
+    @check_limits(request, parent)
+    @open(request, choice, parent)
+  }
+
+  @index.remember(stack, request, beneath, position)
+  position
 }
 
 // Whether `known` is on the path to `current`, with no rule between them that permits cycles. The
@@ -145,43 +148,26 @@ fn Search.closes_forbidden_cycle(self, current: Size, known: Size) -> Bool {
 }
 
 // Adds a step that hasn't come up before, and returns its position.
-fn Search.open(
-  edit self,
-  stack: StackView<Provider>,
-  request: Request,
-  take choice: Choice<Provider>?,
-  parent: Size?,
-  beneath: Size?,
-) -> Size {
-  proved require @is_faithful(stack) and @descends_from(@root, stack)
-  proved require @calls_for(parent, request, beneath, stack)
-  proved require @is_new(choice, request, beneath, stack)
-  claim if fails Unresolved(failure) { failure.is_true_of(stack, @root, @limits) }
-  claim if succeeds { @is_faithful(stack) and @descends_from(@root, stack) }
-  claim if succeeds {
-    result < @steps.size and stack.finds(@steps[result].provided(), beneath)
-  }
+fn Search.open(edit self, request: Request, take choice: Choice<Provider>, parent: Size?) -> Size {
+  proved require if parent is some(at) { at < @steps.size }
 
-  proof stop_is_real(self, stack, parent, request, beneath)
-  proof steps_are_counted(self, stack, request, beneath, choice)
-  if @exceeded_limit(request) is some(reason) { fail @stopped(reason, parent, request) }
-  Choice { rule, bindings, layer } =
-    take choice else fail @stopped(:missing, parent, request, beneath)
+  Choice { rule, bindings, layer } = take choice
   position = @steps.size
   last_permit = if rule.permits_cycles { some(position) } else { @last_permit_at(parent) }
   @steps.push(Step { request, rule, bindings, premises: [], layer })
   @visits.push(Visit { parent, last_permit })
-  @positions[(request.fingerprint(), layer + 1)] = position
-  @positions[(request.fingerprint(), stack.reach(beneath))] = position
+  @index.add_step(request, layer, position)
   position
 }
 
 fn Search.last_permit_at(self, position: Size?) -> Size? { @visits[try position].last_permit }
 
-fn Search.exceeded_limit(self, next: Request) -> Reason? {
-  if next.depth - @root_depth > @limits.max_growth { return :growing(@limits.max_growth) }
-  if @steps.size >= @limits.max_requests { return :too_many(@limits.max_requests) }
-  none
+// A request that has no step yet is held to the limits, whether or not it has a provider.
+fn Search.check_limits(self, request: Request, parent: Size?) {
+  Limits { max_growth, max_requests } = @limits
+  growth = request.depth - @root_depth
+  if growth > max_growth { fail @stopped(:growing(max_growth), parent, request) }
+  if @steps.size >= max_requests { fail @stopped(:too_many(max_requests), parent, request) }
 }
 
 fn Search.stopped(

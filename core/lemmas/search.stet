@@ -17,17 +17,11 @@ spec fn Search.is_sound(self, current: Size?) -> Bool {
 // and the lookups that are remembered have come to the right layers.
 spec fn Search.is_faithful(self, stack: StackView<Provider>) -> Bool {
   @steps.size <= @limits.max_requests
-    and (every at, step in @steps {
-      @positions.get((step.request.fingerprint(), step.layer + 1)) == at
-        and stack.prefers(step.layer, step.rule, step.request)
+    and @index.is_true_of(@steps, stack)
+    and every step in @steps {
+      stack.prefers(step.layer, step.rule, step.request)
         and step.uses_the_right_layers(@steps, stack)
         and step.request.depth <= @root_depth + @limits.max_growth
-    })
-    and every key, at in @positions {
-      at < @steps.size
-        and @steps[at].request.fingerprint() == key.0
-        and @steps[at].layer < key.1
-        and stack.passes_over(key.0, @steps[at].layer + 1, key.1)
     }
 }
 
@@ -69,7 +63,7 @@ spec fn Search.calls_for(
     and stack.calls_for(@root, @provided(parent), request, beneath)
 }
 
-// Whether this is the best choice for a lookup that hasn't been made before, and has no step yet.
+// Whether this is the best choice for the request, and has no step yet.
 spec fn Search.is_new(
   self,
   choice: Choice<Provider>?,
@@ -78,10 +72,7 @@ spec fn Search.is_new(
   stack: StackView<Provider>,
 ) -> Bool {
   stack.is_best(choice, request, beneath)
-    and not @positions.has((request.fingerprint(), stack.reach(beneath)))
-    and if choice is some(chosen) {
-      not @positions.has((request.fingerprint(), chosen.layer + 1))
-    }
+    and if choice is some(chosen) { @index.listed(request, chosen.layer) is none }
 }
 
 // No open step comes after one that permits cycles without knowing of it, or of a later one.
