@@ -95,7 +95,7 @@ fn Search.advance(edit self, stack: StackView<Provider>, current: Size) -> Size?
   if is_shared and @closes_forbidden_cycle(current, found) {
     path = @path_to(current)
     proof cycle_is_forbidden(self, stack, current, found, path)
-    fail @circular_along(path + [found])
+    fail @circular_failure(path + [found])
   }
 
   @steps[current].premises.push(found)
@@ -170,6 +170,7 @@ fn Search.check_limits(self, request: Request, parent: Size?) {
   if @steps.size >= max_requests { fail @stopped(:too_many(max_requests), parent, request) }
 }
 
+// The failure for a request that can't be given a step.
 fn Search.stopped(
   self,
   reason: Reason,
@@ -190,7 +191,8 @@ fn Search.stopped(
   }
 }
 
-fn Search.circular_along(self, path: [Size]) -> Unresolved {
+// The failure for a path from the root that ends by coming back to one of its own steps.
+fn Search.circular_failure(self, path: [Size]) -> Unresolved {
   claim @reports_cycle(result, path)
 
   Unresolved {
@@ -235,8 +237,9 @@ fn Search.path_to(self, last: Size?) -> List<Size> {
 
 // Puts the steps in an order that they can be built in.
 //
-// This can still find a forbidden cycle. If A needs Lazy(B) and then B, and B needs A, the search
-// first reaches B by a permitted cycle, and then shares that step without going around again.
+// This can still find a forbidden cycle that was hidden behind a permitted one. If A needs Lazy(B)
+// and then B, and B needs A, the search first reaches B by a permitted cycle, and then shares that
+// step without going around again.
 fn Search.tree(self, stack: StackView<Provider>) -> Tree<Provider> {
   proved require @is_sound(none) and @steps.size > 0 and are_different(@steps)
   proved require @is_faithful(stack) and @descends_from(@root, stack)
@@ -251,28 +254,28 @@ fn Search.tree(self, stack: StackView<Provider>) -> Tree<Provider> {
   })
 
   order = needs_first.reverse_toposort() catch graph.Cycle(cycle) {
-    fail @circular(stack, cycle.nodes)
+    fail @hidden_cycle_failure(stack, cycle.nodes)
   }
 
   arrange(@steps, order)
 }
 
-// Reports a cycle by a chain that enters it at its earliest step, since the path to that one can't
-// pass through any of the others.
-fn Search.circular(self, stack: StackView<Provider>, cycle: [u32]) -> Unresolved {
+// The failure for a cycle that the search never went around, and so has no path for. Its chain
+// enters the cycle at the earliest step, since the path to that one can't pass through the others.
+fn Search.hidden_cycle_failure(self, stack: StackView<Provider>, cycle: [u32]) -> Unresolved {
   proved require @is_sound(none) and @is_faithful(stack) and @descends_from(@root, stack)
   claim result.is_true_of(stack, @root, @limits)
 
   entry = cycle.find_min_by(position => position) else panic("a cycle has a step")
   var around = List<Size>()
-  for turn in 0..=cycle.size { around.push(cycle[(entry + turn) % cycle.size]) }
+  for offset in 0..=cycle.size { around.push(cycle[(entry + offset) % cycle.size]) }
   if not is_forbidden_cycle(@steps, around) {
     panic("a cycle that's left has no rule that permits it")
   }
 
   lead = @path_to(@visits[around[0]].parent)
   proof lap_is_real(self, stack, lead, around)
-  @circular_along(lead + around)
+  @circular_failure(lead + around)
 }
 
 // Whether the path ends where it began, and each step has the next as a premise but doesn't permit

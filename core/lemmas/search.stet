@@ -1,4 +1,4 @@
-// What's true of a search at each turn, and why the chain that it stops with is real.
+// What's true of a search as it advances, and why the chain that it stops with is real.
 
 part of search
 
