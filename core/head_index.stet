@@ -9,14 +9,12 @@
 // one that does is never left out.
 
 import ./head_trie { HeadTrie }
+import ./index_tuning { checks_per_fork_for_head, checks_per_fork_for_request, few_forks }
 import ./matching { matches, share_a_request }
 import ./pattern { Pattern }
 import ./place_index { PlaceIndex }
 import ./request { Request }
 import ./term { Term, agree }
-
-// A search of the trie that forks this often is still about as quick as any.
-const few_forks = 4
 
 pub type HeadIndex { trie: HeadTrie, places: PlaceIndex }
 
@@ -47,7 +45,7 @@ pub fn HeadIndex.may_match(self, request: Request) -> List<Size> {
     }
   }
 
-  @search(request, heads_per_fork: 1)
+  @search(request, checks_per_fork_for_request)
 }
 
 // Returns the ids of the heads that may overlap this one, in increasing order.
@@ -59,12 +57,10 @@ pub fn HeadIndex.may_overlap(self, head: Pattern) -> List<Size> {
     }
   }
 
-  // A head's variables and blanks make more work for the trie, and less for the places.
-  @search(head, heads_per_fork: 8).sorted()
+  @search(head, checks_per_fork_for_head).sorted()
 }
 
-// `heads_per_fork` is about how many heads the places can check in the time that a fork takes.
-fn HeadIndex.search<T: Term>(self, term: T, heads_per_fork: Size) -> List<Size> {
+fn HeadIndex.search<T: Term>(self, term: T, checks_per_fork: Size) -> List<Size> {
   claim every head: Pattern {
     every id: Size {
       if @holds(head, id) and agree(head, term) { result.has(id) }
@@ -75,7 +71,7 @@ fn HeadIndex.search<T: Term>(self, term: T, heads_per_fork: Size) -> List<Size> 
 
   // The trie gets another try, for about as long as the places would take.
   shortlist = @places.shortlist(term)
-  max_forks = (shortlist?.size else @places.max_shortlist()) / heads_per_fork
+  max_forks = (shortlist?.size else @places.max_shortlist()) / checks_per_fork
   if max_forks > few_forks and @trie.search(term, max_forks) is some(found) { return found }
   @places.search(term, shortlist)
 }

@@ -1,13 +1,11 @@
 // Finds the heads that may agree with a term, by a trie of their symbols, read from left to right
 // (a discrimination tree).
 
+import ./index_tuning { max_trie_depth }
 import ./pattern { Pattern }
 import ./term { Term, agree }
 
 part lemmas/head_trie
-
-// Only this many of a head's symbols are indexed, which bounds the search's recursion.
-const max_symbols = 256
 
 // A name comes with its number of arguments, whose symbols follow it.
 type Symbol = variable | named(Text, Size)
@@ -40,7 +38,7 @@ pub fn HeadTrie.add(edit self, head: Pattern, id: Size) {
 
   symbols = symbols_of(head)
   var branch: Size = 0
-  for done, symbol in symbols.first_items(max_symbols) {
+  for done, symbol in symbols.first_items(max_trie_depth) {
     // The symbols so far lead to `branch`, and the other heads can still be found.
     invariant is_path(@branches, 0, symbols[..done], branch) and extends(@branches, old @branches)
 
@@ -55,8 +53,8 @@ pub fn HeadTrie.add(edit self, head: Pattern, id: Size) {
 
   spec before = @branches
   @branches[branch].heads.push(id)
-  proof path_stays(before, @branches, 0, symbols.first_items(max_symbols), branch)
-  proof path_leads(@branches, 0, symbols.first_items(max_symbols), branch, symbols, id)
+  proof path_stays(before, @branches, 0, symbols.first_items(max_trie_depth), branch)
+  proof path_leads(@branches, 0, symbols.first_items(max_trie_depth), branch, symbols, id)
 }
 
 // Returns the ids of the heads that may agree with the term, or none if that takes too many forks.
@@ -111,7 +109,7 @@ fn HeadTrie.visit<T: Term>(
   walk.fork(heads.size)
   walk.found.extend(heads)
 
-  // allow(deep-input): each visit is further down the trie, which has at most max_symbols levels.
+  // allow(deep-input): each visit is further down the trie, which is at most max_trie_depth deep.
   if skips > 0 { return @skip(branch, skips, edit unread, edit walk) }
 
   part = unread.pop() else return

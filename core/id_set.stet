@@ -1,6 +1,7 @@
 // A set of rules' ids, which is small if it has few and quick to combine if it has many.
 
 import bitset { BitSet }
+import ./index_tuning { bits_per_listed_id, listed_ids_margin }
 
 pub type IdSet { pub readonly size: Size, ids: Ids }
   claim if @ids is :few(list) { list.is_sorted() }
@@ -26,9 +27,7 @@ pub fn IdSet.add(edit self, id: Size) {
     :many(bits) => bits.add(id)
     :few(list) => {
       list.insert(list.partition_point(other => other < id), id)
-
-      // The list is now larger than the bits would be, by enough to show that it's growing.
-      if list.size > id / 64 + 64 { @ids = :many(BitSet.of(list)) }
+      if list.size > id / bits_per_listed_id + listed_ids_margin { @ids = :many(BitSet.of(list)) }
     }
   }
 }

@@ -6,11 +6,9 @@
 
 import bitset { BitSet }
 import ./id_set { IdSet }
+import ./index_tuning { heads_intersected_per_check, short_enough }
 import ./pattern { Pattern }
 import ./term { Term, agree }
-
-// Once a shortlist is this short, it isn't worth looking for a rarer name.
-const short_enough = 8
 
 pub type PlaceIndex { all: IdSet, root: Place }
 
@@ -84,7 +82,9 @@ fn add_at(edit place: Place, pattern: Pattern, id: Size) {
 }
 
 // Checking this many heads one by one takes about as long as intersecting the sets.
-pub fn PlaceIndex.max_shortlist(self) -> Size { short_enough + @all.size / 2_048 }
+pub fn PlaceIndex.max_shortlist(self) -> Size {
+  short_enough + @all.size / heads_intersected_per_check
+}
 
 // Returns the heads that the term's rarest name doesn't rule out, or none if they're too many.
 pub fn PlaceIndex.shortlist<T: Term>(self, term: T) -> List<Size>? {
