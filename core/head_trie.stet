@@ -3,12 +3,12 @@
 
 import ./index_tuning { max_trie_depth }
 import ./pattern { Pattern }
-import ./term { Term, agree }
+import ./term { Signature, Term, agree }
 
 part lemmas/head_trie
 
-// A name comes with its number of arguments, whose symbols follow it.
-type Symbol = variable | named(Text, Size)
+// A name's symbol is followed by those of its arguments. A blank counts as a variable.
+type Symbol = variable | named(Signature)
 
 // `heads` has the ids of those whose indexed symbols end here.
 type Branch { heads: List<Size> = [], next: Map<Symbol, Size> = Map() }
@@ -117,7 +117,7 @@ fn HeadTrie.visit<T: Term>(
   prove identical((old unread).reversed(), [part] + later)
   if part.known_name() is some(name) {
     by_variable = next.get(:variable)
-    by_name = next.get(:named(name, part.children().size))
+    by_name = next.get(:named(Signature { name, argument_count: part.children().size }))
     walk.fork(Int(by_variable is not none) + Int(by_name is not none))
 
     if by_variable is some(child) { @visit(child, 0, edit unread, edit walk) }
@@ -175,7 +175,7 @@ fn HeadTrie.skip<T: Term>(
 fn Symbol.argument_count(self) -> Size {
   match self {
     :variable => 0
-    :named(_, count) => count
+    :named(signature) => signature.argument_count
   }
 }
 
@@ -193,7 +193,7 @@ fn add_symbols(pattern: Pattern, edit symbols: List<Symbol>) {
   match pattern {
     :variable(_) | :blank => symbols.push(:variable)
     :node(name, arguments) => {
-      symbols.push(:named(name, arguments.size))
+      symbols.push(:named(Signature { name, argument_count: arguments.size }))
       for argument in arguments { add_symbols(argument, edit symbols) }
     }
   }

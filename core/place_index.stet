@@ -8,15 +8,19 @@ import bitset { BitSet }
 import ./id_set { IdSet }
 import ./index_tuning { heads_intersected_per_check, short_enough }
 import ./pattern { Pattern }
-import ./term { Term, agree }
+import ./term { Signature, Term, agree }
 
 pub type PlaceIndex { all: IdSet, root: Place }
 
-// What the heads have at one place. `named` is by the name and its number of arguments.
-type Place { variables: IdSet = IdSet(), named: Map<(Text, Size), Named> = Map() }
+// What the heads have at one place.
+type Place { variables: IdSet = IdSet(), named: Map<Signature, Named> = Map() }
 
 // The heads that have one name at a place, and a place for each of its arguments.
 type Named { ids: IdSet = IdSet(), arguments: List<Place> }
+
+fn Place.with_name(self, name: Str, argument_count: Size) -> read Named? {
+  @named.get(Signature { name, argument_count })
+}
 
 // Whether the head has been added under this id.
 pub spec fn PlaceIndex.holds(self, head: Pattern, id: Size) -> Bool {
@@ -28,7 +32,7 @@ spec fn holds(place: Place, pattern: Pattern, id: Size) -> Bool {
   match pattern {
     :variable(_) | :blank => place.variables.has(id)
     :node(name, arguments) => {
-      place.named.get((name, arguments.size)) is some(named)
+      place.named.get(Signature { name, argument_count: arguments.size }) is some(named)
         and named.ids.has(id)
         and every at, argument in arguments {
           at < named.arguments.size and holds(named.arguments[at], argument, id)
@@ -71,8 +75,9 @@ fn add_at(edit place: Place, pattern: Pattern, id: Size) {
   match pattern {
     :variable(_) | :blank => place.variables.add(id)
     :node(name, arguments) => {
-      edit named = place.named.get_or_insert_by((name, arguments.size), () => {
-        Named { arguments: List.filled(arguments.size, Place {}) }
+      argument_count = arguments.size
+      edit named = place.named.get_or_insert_by(Signature { name, argument_count }, () => {
+        Named { arguments: List.filled(argument_count, Place {}) }
       })
 
       named.ids.add(id)
@@ -105,7 +110,7 @@ fn shortlist_at<T: Term>(place: Place, term: T, max_size: Int) -> List<Size>? {
   name = try term.known_name()
   var room = max_size - place.variables.size
   if room < 0 { return none }
-  named = place.named.get((name, term.children().size)) else return place.variables.list()
+  named = place.with_name(name, term.children().size) else return place.variables.list()
   var best = if named.ids.size <= room { some(named.ids.list()) } else { none }
   for at, argument in term.children() {
     invariant if best is some(found) {
@@ -146,7 +151,7 @@ fn sift<T: Term>(place: Place, term: T, take ids: List<Size>) -> List<Size> {
 
   name = term.known_name() else return ids
   with_variable = ids.filter(id => place.variables.has(id))
-  named = place.named.get((name, term.children().size)) else return with_variable
+  named = place.with_name(name, term.children().size) else return with_variable
   ids.retain(id => named.ids.has(id))
   for at, argument in term.children() {
     invariant every head: Pattern {
@@ -173,7 +178,7 @@ fn intersect<T: Term>(place: Place, term: T) -> BitSet? {
   }
 
   name = try term.known_name()
-  named = place.named.get((name, term.children().size)) else return place.variables.bits()
+  named = place.with_name(name, term.children().size) else return place.variables.bits()
   var shared: BitSet? = none
   for at, argument in term.children() {
     invariant if shared is some(found) {

@@ -22,6 +22,9 @@ pub Pattern is Term {
   }
 }
 
+// A name with its number of arguments, which is what the indexes tell parts apart by.
+pub data Signature { name: Text, argument_count: Size }
+
 // Whether the two have the same name at each place where both have a name.
 pub spec fn agree<T: Term>(head: Pattern, term: T) -> Bool {
   if head is :node(name, arguments) and term.known_name() is some(other_name) {

@@ -10,7 +10,8 @@ spec fn spelling(pattern: Pattern) -> [Symbol] {
   match pattern {
     :variable(_) | :blank => [:variable]
     :node(name, arguments) => {
-      [Symbol.named(name, arguments.size)] + arguments.flat_map(argument => spelling(argument))
+      [Symbol.named(Signature { name, argument_count: arguments.size })]
+        + arguments.flat_map(argument => spelling(argument))
     }
   }
 }
@@ -120,9 +121,9 @@ spec fn spells<T: Term>(symbols: [Symbol], skips: Int, terms: [read T]) -> Bool 
   }
 
   if terms.size == 0 { return false }
-  if symbols[0] is :named(name, count) and terms[0].known_name() is some(other_name) {
-    name == other_name
-      and count == terms[0].children().size
+  if symbols[0] is :named(signature) and terms[0].known_name() is some(name) {
+    signature.name == name
+      and signature.argument_count == terms[0].children().size
       and spells(symbols[1..], 0, terms[0].children() + terms[1..])
   } else {
     spells(symbols[1..], symbols[0].argument_count(), terms[1..])
