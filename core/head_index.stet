@@ -67,11 +67,11 @@ fn HeadIndex.search<T: Term>(self, term: T, checks_per_fork: Size) -> List<Size>
     }
   }
 
-  if @trie.search(term, few_forks) is some(found) { return found }
+  if @trie.search(term, few_forks) is :found(ids) { return ids }
 
   // The trie gets another try, for about as long as the places would take.
-  shortlist = @places.shortlist(term)
-  max_forks = (shortlist?.size else @places.max_shortlist()) / checks_per_fork
-  if max_forks > few_forks and @trie.search(term, max_forks) is some(found) { return found }
-  @places.search(term, shortlist)
+  plan = @places.plan(term)
+  max_forks = plan.cost() / checks_per_fork
+  if max_forks > few_forks and @trie.search(term, max_forks) is :found(ids) { return ids }
+  plan.run()
 }

@@ -57,10 +57,12 @@ pub fn HeadTrie.add(edit self, head: Pattern, id: Size) {
   proof path_leads(@branches, 0, symbols.first_items(max_trie_depth), branch, symbols, id)
 }
 
-// Returns the ids of the heads that may agree with the term, or none if that takes too many forks.
-// A fork is each way on from a branch after the first, or each head at one after the first.
-pub fn HeadTrie.search<T: Term>(self, term: T, max_forks: Size) -> List<Size>? {
-  claim if result is some(found) {
+pub type Attempt = found(List<Size>) | gave_up
+
+// Finds the ids of the heads that may agree with the term, unless that takes too many forks. A fork
+// is each way on from a branch after the first, or each head at one after the first.
+pub fn HeadTrie.search<T: Term>(self, term: T, max_forks: Size) -> Attempt {
+  claim if result is :found(found) {
     every head: Pattern {
       every id: Size {
         if @holds(head, id) and agree(head, term) { found.has(id) }
@@ -70,8 +72,8 @@ pub fn HeadTrie.search<T: Term>(self, term: T, max_forks: Size) -> List<Size>? {
 
   proof agreeing_heads_spell(term)
   var unread: List<read T> = [term], walk = Walk { forks_left: max_forks }
-  @visit(0, 0, edit unread, edit walk) catch OutOfForks(_) { return none }
-  walk.found
+  @visit(0, 0, edit unread, edit walk) catch OutOfForks(_) { return :gave_up }
+  :found(walk.found)
 }
 
 type Walk { found: List<Size> = [], forks_left: Size }

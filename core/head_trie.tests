@@ -8,7 +8,7 @@ fn index_of(heads: [Pattern]) -> HeadTrie {
 }
 
 fn HeadTrie.offers<T: Term>(self, term: T, max_forks: Size) -> List<Size> {
-  found = @search(term, max_forks) else panic("the trie gave up")
+  :found(found) = @search(term, max_forks) else panic("the trie gave up")
   found.sorted()
 }
 
@@ -33,7 +33,7 @@ test "it gives up once it would fork too often" {
   texts: List<Str> = each(["P(A, A)", "P(A, ?_)", "P(?_, ?_)"], ["P(?a, ?a)", "P(?a, ?b)", "?_"])
   index = index_of(texts.map(text => Pattern.parse(text)))
   expect index.offers(Request.parse("P(A, A)"), max_forks: 2) == [0, 1, 2]
-  expect index.search(Request.parse("P(A, A)"), max_forks: 1) is none
+  expect index.search(Request.parse("P(A, A)"), max_forks: 1) is :gave_up
   expect index.offers(Pattern.blank, max_forks: 2) == [0, 1, 2]
-  expect index.search(Pattern.blank, max_forks: 1) is none
+  expect index.search(Pattern.blank, max_forks: 1) is :gave_up
 }

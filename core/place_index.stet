@@ -86,20 +86,47 @@ fn add_at(edit place: Place, pattern: Pattern, id: Size) {
   }
 }
 
-// Checking this many heads one by one takes about as long as intersecting the sets.
-pub fn PlaceIndex.max_shortlist(self) -> Size {
+// The heads that a term's rarest name doesn't rule out, if they're few enough to check one by one.
+type Shortlist = listed(List<Size>) | too_many
+
+// A search that hasn't been run yet, so that its cost can be weighed first.
+pub type Plan<T: Term> { index: read PlaceIndex, term: read T, shortlist: Shortlist }
+
+pub fn PlaceIndex.plan<T: Term>(self, term: T) -> Plan<T> {
+  claim if result.shortlist is :listed(ids) { @is_complete(ids, term) }
+
+  Plan { index: self, term, shortlist: shortlist_at(@root, term, @intersection_cost()) }
+}
+
+// Intersecting the sets takes about as long as checking this many heads one by one.
+fn PlaceIndex.intersection_cost(self) -> Size {
   short_enough + @all.size / heads_intersected_per_check
 }
 
-// Returns the heads that the term's rarest name doesn't rule out, or none if they're too many.
-pub fn PlaceIndex.shortlist<T: Term>(self, term: T) -> List<Size>? {
-  claim if result is some(found) { @is_complete(found, term) }
-
-  shortlist_at(@root, term, @max_shortlist())
+// Running the plan takes about as long as checking this many heads one by one.
+pub fn Plan.cost(self) -> Size {
+  match @shortlist {
+    :listed(ids) => ids.size
+    :too_many => @index.intersection_cost()
+  }
 }
 
-fn shortlist_at<T: Term>(place: Place, term: T, max_size: Int) -> List<Size>? {
-  claim if result is some(found) {
+// Returns the ids of the heads that agree with the term.
+pub fn Plan.run(take self) -> List<Size> {
+  proved require if @shortlist is :listed(ids) { @index.is_complete(ids, @term) }
+  claim @index.is_complete(result, @term)
+
+  Plan { index, term, shortlist } = take self
+  if take shortlist is :listed(ids) { return sift(index.root, term, ids) }
+  match intersect(index.root, term) {
+    :only(ids) => ids.list()
+    :every_head => index.all.list()
+  }
+}
+
+// The shortlist for the term's part at this place, which may have up to `max_size` heads.
+fn shortlist_at<T: Term>(place: Place, term: T, max_size: Int) -> Shortlist {
+  claim if result is :listed(found) {
     every head: Pattern {
       every id: Size {
         if holds(place, head, id) and agree(head, term) { found.has(id) }
@@ -107,13 +134,13 @@ fn shortlist_at<T: Term>(place: Place, term: T, max_size: Int) -> List<Size>? {
     }
   }
 
-  name = try term.known_name()
+  name = term.known_name() else return :too_many
   var room = max_size - place.variables.size
-  if room < 0 { return none }
-  named = place.with_name(name, term.children().size) else return place.variables.list()
-  var best = if named.ids.size <= room { some(named.ids.list()) } else { none }
+  if room < 0 { return :too_many }
+  named = place.with_name(name, term.children().size) else return :listed(place.variables.list())
+  var best: Shortlist = if named.ids.size <= room { :listed(named.ids.list()) } else { :too_many }
   for at, argument in term.children() {
-    invariant if best is some(found) {
+    invariant if best is :listed(found) {
       every head: Pattern {
         every id: Size {
           if head is :node(_, _) and holds(place, head, id) and agree(head, term) { found.has(id) }
@@ -121,24 +148,17 @@ fn shortlist_at<T: Term>(place: Place, term: T, max_size: Int) -> List<Size>? {
       }
     }
 
-    if best is some(ids) {
+    if best is :listed(ids) {
       if ids.size <= short_enough { break }
       room = ids.size - 1
     }
 
-    best = shortlist_at(named.arguments[at], argument, room) else continue
+    shorter = shortlist_at(named.arguments[at], argument, room)
+    if shorter is :listed(_) { best = shorter }
   }
 
-  (try best) + place.variables.list()
-}
-
-// Returns the ids of the heads that agree with the term, out of the shortlist if there is one.
-pub fn PlaceIndex.search<T: Term>(self, term: T, take shortlist: List<Size>?) -> List<Size> {
-  claim if shortlist is none { @is_complete(result, term) }
-  claim if shortlist is some(ids) and @is_complete(ids, term) { @is_complete(result, term) }
-
-  if take shortlist is some(ids) { return sift(@root, term, ids) }
-  intersect(@root, term)?.list() else @all.list()
+  :listed(ids) = take best else return :too_many
+  :listed(ids + place.variables.list())
 }
 
 // Returns those of the heads whose part at this place agrees with the term.
@@ -167,9 +187,12 @@ fn sift<T: Term>(place: Place, term: T, take ids: List<Size>) -> List<Size> {
   ids + with_variable
 }
 
-// Returns the heads whose part at this place agrees with the term, or none if any would.
-fn intersect<T: Term>(place: Place, term: T) -> BitSet? {
-  claim if result is some(found) {
+// A variable or a blank in a term agrees with every head, and those aren't worth making a set of.
+type Agreeing = only(BitSet) | every_head
+
+// Returns the heads whose part at this place agrees with the term.
+fn intersect<T: Term>(place: Place, term: T) -> Agreeing {
+  claim if result is :only(found) {
     every head: Pattern {
       every id: Size {
         if holds(place, head, id) and agree(head, term) { found.has(id) }
@@ -177,11 +200,11 @@ fn intersect<T: Term>(place: Place, term: T) -> BitSet? {
     }
   }
 
-  name = try term.known_name()
-  named = place.with_name(name, term.children().size) else return place.variables.bits()
-  var shared: BitSet? = none
+  name = term.known_name() else return :every_head
+  named = place.with_name(name, term.children().size) else return :only(place.variables.bits())
+  var shared = Agreeing.every_head
   for at, argument in term.children() {
-    invariant if shared is some(found) {
+    invariant if shared is :only(found) {
       every head: Pattern {
         every id: Size {
           if head is :node(_, _) and holds(place, head, id) and agree(head, term) { found.has(id) }
@@ -189,12 +212,13 @@ fn intersect<T: Term>(place: Place, term: T) -> BitSet? {
       }
     }
 
-    var kept = intersect(named.arguments[at], argument) else continue
-    if shared is some(earlier) { kept.retain_all(earlier) }
-    shared = kept
+    :only(ids) = intersect(named.arguments[at], argument) else continue
+    var kept = ids
+    if shared is :only(earlier) { kept.retain_all(earlier) }
+    shared = :only(kept)
   }
 
-  var found = shared else named.ids.bits()
+  var found = if take shared is :only(ids) { ids } else { named.ids.bits() }
   found.add_all(place.variables.bits())
-  found
+  :only(found)
 }

@@ -8,10 +8,12 @@ fn index_of(heads: [Pattern]) -> PlaceIndex {
 
 // Searches in each way that there is, and checks that they find the same heads.
 fn PlaceIndex.offers<T: Term>(self, term: T) -> List<Size> {
-  found = @search(term, none)
-  expect @search(term, @shortlist(term)).sorted() == found
-  expect @search(term, shortlist_at(@root, term, @all.size)).sorted() == found
-  expect @search(term, @all.list()).sorted() == found
+  found = Plan<T> { index: self, term, shortlist: :too_many }.run()
+  expect @plan(term).run().sorted() == found
+  for shortlist in [shortlist_at(@root, term, @all.size), :listed(@all.list())] {
+    expect Plan<T> { index: self, term, shortlist }.run().sorted() == found
+  }
+
   found
 }
 
@@ -24,9 +26,9 @@ test "among all small heads, it offers just those that agree with a request or a
 test "a shortlist has the heads with the rarest name, and those with a variable at or above it" {
   texts = List.filled_by(100, n => "Make(On, Service(S{n}))") + ["Make(Off, ?_)", "?any"]
   index = index_of(texts.map(text => Pattern.parse(text)))
-  expect index.shortlist(Pattern.parse("Make(On, Service(S7))")) == [7, 100, 101]
-  expect index.shortlist(Pattern.parse("Make(On, Service(New))")) == [100, 101]
-  expect index.shortlist(Pattern.parse("Make(On, Service(?_))")) is none
+  expect index.plan(Pattern.parse("Make(On, Service(S7))")).shortlist == :listed([7, 100, 101])
+  expect index.plan(Pattern.parse("Make(On, Service(New))")).shortlist == :listed([100, 101])
+  expect index.plan(Pattern.parse("Make(On, Service(?_))")).shortlist is :too_many
 }
 
 test "long heads are told apart by their last names" {
