@@ -18,7 +18,8 @@ None.
 6. Each cycle in a tree has a rule on it that permits cycles, so a second way around that avoids
    that rule is refused. A step comes after its premises, except for one that leads back to it when
    its own rule permits cycles.
-7. Resolving always stops, and if there's no tree, I get a real chain from my request to the trouble.
+7. Resolving always stops, and if there's no tree, I get a real chain from my request to the
+   trouble.
 8. A failure's message is true to its chain: the requests shown and the counts left out account for
    every place, in order.
 9. The whole printed text of a request or pattern within the nesting limit reads back as the same

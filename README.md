@@ -1,9 +1,11 @@
 # providers
-A Stet package that chooses providers for structured requests, as a compiler does for type classes
-or a container does for services. You give it rules such as "a list can be shown if its items can".
-It returns the whole tree of rules for a request, or the chain that leads to what's wrong.
+This Stet package chooses providers for structured requests, as a compiler does for type classes or
+a container does for services. You give it rules such as "a list can be shown if its items can". It
+returns the whole tree of rules for a request, or the chain that leads to what's wrong.
 
-Add it to a project with `stet add PATH/TO/THIS/FOLDER local/providers`, and then:
+## Resolving a request
+Add the package to your project with `stet add PATH/TO/THIS/FOLDER local/providers`. This program
+then works out how to show a list of pairs, and finds that it can't show a list of sockets.
 
 ```stet
 import local/providers { Registry, Request, Rule, Unresolved }
@@ -32,32 +34,114 @@ Show(List(Pair(Int, Int))) by list
     Show(Int) (shared)
 no provider for Show(Socket): Show(List(Socket)) -> Show(Socket)
 ```
-demo/main.stet goes on to display values with such trees, including one that has a cycle.
 
-## Requests and rules
-A request is a name with optional arguments, as in `Map(Text, List(Int))`. A name has letters,
-digits, `_` and `.`, or is a JSON string. A rule's head and premises can also have variables, such
-as `?item`, and each variable in a premise has to be in the head.
+**A request** is a name with optional arguments, such as `Show(List(Int))`.
 
+**A rule** has a *provider*, which is any value of yours, and a *head*, which says what requests it
+can meet. Its *premises* are the further requests that it needs. A variable such as `?item` stands
+for the same thing throughout the rule, and a *blank*, written `?_`, matches anything in a head.
+
+**A registry** uses the most specific rule that matches. For example, `Pair(?a, ?a)` only matches a
+pair of one thing, so it's more specific than `Pair(?a, ?b)`. If two heads can match one request and
+neither is more specific, as with `Pair(Int, ?b)` and `Pair(?a, Int)`, adding the second fails with
+an `Overlap`. To replace or wrap a provider, you can stack registries in [layers](#layers).
+
+**A tree** lists its work in `tree.steps`, and `tree.root` is the position of your request. Each
+step has its `request`, its `rule` (and so `rule.provider`), the `bindings` of the rule's variables,
+and the positions of its `premises`. A step that's needed twice is only there once. Steps come after
+their premises, so one loop can build them all, unless a rule [permits a cycle](#cycles).
+demo/main.stet displays values with such trees.
+
+**If there's no tree,** `resolve` fails with an `Unresolved`. Its `chain` has the requests from
+yours to the one where the search stopped, and its `reason` says what's wrong with that last one.
+
+| Reason | What it means |
+|-|-|
+| `:missing` | No head matches the request. |
+| `:circular` | The request needs itself, and no rule on the way permits that. |
+| `:growing(limit)` | It's more than `max_growth` levels deeper than yours. The default is 1,000. |
+| `:too_many(limit)` | It would be one more than `max_requests` steps. The default is 1,000,000. |
+
+To change a limit, call `registry.resolve(request, Limits { max_growth: 50 })`.
+
+## What's proved, and what's only tested
+These are proved, both for a lone registry and for a stack of them:
+- **Matching is exact.** A head matches a request just when filling in its variables and blanks can
+  give that request. Each of its variables gets a binding, and nothing else does.
+- **A rule's premises can always be filled in.** A rule that `Rule.new` accepts has just what you
+  gave it, and its premises have no blank and no variable that its head lacks.
+- **No registry is ambiguous.** A head is refused if it shares a request with an earlier one and
+  neither is more specific. The refusal names the earliest such head, and changes nothing. An
+  accepted rule goes last, and the others are kept.
+- **The best rule is chosen** if any matches, whatever order the rules were added in. It's the most
+  specific one in the highest layer that has a match. A new top layer keeps the layers beneath it,
+  and doesn't change which rule is best for a request that it doesn't match.
+- **A tree answers your request,** within both limits. Each premise has a step for just what it asks
+  for, each step has the best rule among the layers that it may use, and no step is there twice.
+- **A failure is real.** Its chain starts at your request, each later request is a premise of the
+  best rule for the one before, and its reason is true of the last.
+- **Messages are short.** An `Unresolved`'s is at most 14,000 bytes, and dividing its chain into
+  what's shown and what's left out keeps every place once, in order. The piece of source that's
+  picked for a `SyntaxError`'s message has the mistake, and is at most 200 bytes.
+- **Resolving always ends,** though nothing limits the memory that it takes.
+
+The proofs don't rule out a panic. They take the claims of Stet's own libraries as given, and cover
+generic code for the provider types used here. Requests are compared by their SHA-256 fingerprints,
+so the proofs about overlaps and the best rule suppose that no two different parts of a request
+share one.
+
+These aren't proved, but are checked on every call, so a wrong answer would panic:
+- A step comes after its premises, except where its rule permits a cycle. It's proved that a tree
+  which passes this check has no forbidden cycle. The check trusts Stet's graph library to say
+  which steps are on a cycle.
+- Both heads match an `Overlap`'s `example`, so heads that share no request aren't refused.
+- When heads are accepted because only an infinite request could match both, that's really so.
+- When a forbidden cycle was hidden behind a permitted one, the cycle that's reported is real.
+
+These are only tested:
+- **The rest of resolving** is compared with a slow, plain model in tests/model.tests, on random
+  registries and stacks and on small graphs. That tests that the checks above pass, that a tree has
+  no needless step, and that a chain repeats no step before its end. It also tests which of several
+  problems is reported, that a blank is ranked as a new variable would be, and that a top layer
+  which matches none of the requests leaves the whole answer as it was.
+- **Reading and printing** have their own tests. Those cover how `Rule.parse` reads its arguments,
+  the limit on nesting, outlines, a failure's `turn`, and just what each message shows. Others check
+  that valid rules are accepted, and that fingerprints tell requests apart.
+- **Speed and memory** are measured on large inputs by the scripts in test/.
+
+## Fine points
+### The calls
 | Call | What it does | Fails with |
 |-|-|-|
 | `Request.parse(text)` | Reads a request. | `SyntaxError` |
 | `Request.new(name, arguments)` | Builds one in code. | |
 | `Rule.parse(provider, head, premises, permits_cycles)` | Reads a rule. The last two are optional. | `SyntaxError`, `InvalidRule` |
 | `Rule.new(provider, head, premises, permits_cycles, looks_beneath)` | Builds one from `Pattern` values. The last three are optional. | `InvalidRule` |
-| `registry.add(rule)` | Adds a rule, unless its head overlaps another and neither is strictly more specific. | `Overlap`, with a request that both match |
-| `registry.choose(request)` | Returns the most specific rule that matches, if any. | |
-| `registry.resolve(request, limits)` | Does that for the request, and for each premise in turn. `limits` is optional. | `Unresolved` |
+| `registry.add(rule)` | Adds a rule. | `Overlap`, with a request that both heads match |
+| `Stack.new(registry)` | Makes a stack with the registry as layer 0. | |
+| `stack.with_layer(registry)` | Returns a new stack with the registry on top. | |
+| `choose(request)`, on a registry or a stack | Returns the best matching rule, if any, with its `bindings` and `layer`. | |
+| `resolve(request, limits)`, on either | Does that for the request, and for each premise in turn. `limits` is optional. | `Unresolved` |
 
-A request's name is shared between its copies, so its text is `request.name.value`.
+A name has letters, digits, `_` and `.`, or is a JSON string. A request's name is shared between its
+copies, so its text is `request.name.value`.
 
-`Pair(?a, ?a)` only matches a pair of one thing, and is more specific than `Pair(?a, ?b)`.
-`Pair(Int, ?b)` and `Pair(?a, Int)` can't be in the same registry. Once a rule is chosen, a less
-specific one is never tried in its place.
+Patterns, and requests that are read from text, can nest 1,000 levels. A request that's built in
+code can be any depth. A deeper pattern that's built in code still prints whole, though `Rule.new`
+refuses it.
 
-## Blanks
-In a head, `?_` is a *blank*. It matches any one part of a request, however large, and binds
-nothing. A head can have any number of them, at any depth, or be a blank alone.
+One head is *more specific* than another if replacing the other's variables and blanks can give it,
+but not the other way around. Once a rule is chosen, neither a less specific rule nor a lower layer
+is tried in its place, even if its premises fail.
+
+### Cycles
+A cycle is a return to the same step, and is allowed if a rule on it has `permits_cycles: true`.
+Only such a rule's step can have a premise that isn't built yet, and only one that leads back to it.
+So use it for providers that can wait, such as a pointer or a lazy value. It lifts neither limit.
+
+### Blanks
+A blank matches any one part of a request, however large, and binds nothing. A head can have any
+number of them, at any depth, or be a blank alone.
 
 ```stet
 import local/providers { Registry, Request, Rule }
@@ -81,16 +165,17 @@ Map { "k": Text }
 ```
 
 When heads are compared, each blank counts as a variable that's used nowhere else. So `Pair(?a, ?a)`
-is more specific than `Pair(?_, ?_)`, which can't be in the same registry as `Pair(?a, ?b)`.
+is more specific than `Pair(?_, ?_)`, which can't be in the same registry as `Pair(?a, ?b)`. Nor
+can `Pair(?a, ?a)` be with `Pair(L(?_), L(?_))`, since two blanks needn't match the same thing.
 
 A rule with a blank in a premise fails with `InvalidRule.blank_in_premise`. That's reported after
 nesting that's too deep, and ahead of a variable that the head lacks. A blank in a request, or with
 arguments, is a `SyntaxError`.
 
 In code, a blank is `Pattern.blank`. In text, only the exact spelling `?_` is one: `_` is a name,
-and `?_a` and `?"_"` are variables. The last is how `Pattern.variable("_")` is printed.
+and `?_a` and `?"_"` are variables. The last is how `Pattern.variable("_")` is always printed.
 
-## Layers
+### Layers
 To replace or wrap a provider, put another registry on top of the one that has it.
 
 ```stet
@@ -123,16 +208,9 @@ App by app
     Db by postgres
 ```
 
-| Call | What it does | Fails with |
-|-|-|-|
-| `Stack.new(registry)` | Makes a stack with the registry as layer 0. | |
-| `stack.with_layer(registry)` | Returns a new stack with the registry on top. | |
-| `stack.choose(request)` | Returns the most specific matching rule of the highest layer that has one, and that `layer`. | |
-| `stack.resolve(request, limits)` | Does that for the request, and for each premise in turn. | `Unresolved` |
-
 A stack never changes, even if you add to one of its registries later. `stack.layers` has them as
 they were, from the bottom up. Heads in different layers never conflict, and the higher one wins
-even if the lower is more specific. If its premises fail, nothing else is tried.
+even if the lower is more specific.
 
 An ordinary premise is looked up from the top, whichever layer its rule is in. One that starts with
 `^` is only looked up beneath its own rule's layer. A lone registry is layer 0, with nothing
@@ -142,34 +220,12 @@ beneath. Anywhere else outside a quoted name, `^` is a syntax error.
 them, as in `Rule.new(provider, db, [db], looks_beneath: [0])`. A position that has no premise
 panics.
 
-## The tree
-A *step* is a request together with the layer that provides it. `tree.steps` has each one once, and
-`tree.root` is the position of yours. A step has its `request` and `layer`, its `rule` (and so
-`rule.provider`), the `bindings` of the rule's variables, and the positions of its `premises`. Steps
-come after their premises, so one loop can build them all.
+A request has a step for each `layer` that provides it, so the wrapper above isn't a cycle. In an
+`Unresolved`, `layers.get(at)` is the layer that provides `chain[at]`, which is none for the last
+request unless it's circular. If a `^` premise is missing, `beneath` is the layer that it looked
+beneath, and otherwise it's none.
 
-A cycle is a return to the same step, and is allowed if a rule on it has `permits_cycles: true`.
-Only such a rule's step can have a premise that isn't built yet, and only one that leads back to it.
-So use it for providers that can wait, such as a pointer or a lazy value.
-
-## When there's no tree
-An `Unresolved` has a `chain` of requests, from yours to the one where the search stopped, a
-`reason`, and the `turn` that its message uses. `layers.get(at)` is the layer that provides
-`chain[at]`, which is none for the last request unless it's circular. If a `^` premise is missing,
-`beneath` is the layer that it looked beneath.
-
-| Reason | The chain's last request |
-|-|-|
-| `:missing` | matches no head in the layers that it may look in. |
-| `:circular` | needs itself in the same layer, and no rule on the way permits that. |
-| `:growing(limit)` | is more than `max_growth` levels deeper than yours. The default is 1,000. |
-| `:too_many(limit)` | would be one more than `max_requests` steps. The default is 1,000,000. |
-
-To change a limit, pass `Limits { max_growth: 50 }`. Patterns, and requests that are read from text,
-can nest 1,000 levels. A request that's built in code can be any depth. A deeper pattern that's
-built in code still prints whole, though `Rule.new` refuses it.
-
-## What's printed
+### What's printed
 A failure's message may leave requests out, but **`chain` has everything**.
 
 | Reason | Its message shows the chain's first five requests, and |
@@ -201,12 +257,19 @@ characters are written as `\u` and four lower-case hex digits: U+007F to U+009F,
 U+200B to U+200F, U+2028 to U+202E, U+2060 to U+206F and U+FEFF. Others are only escaped if JSON
 needs that.
 
-## Speed
+### Speed
 These times are for heads that each overlap only a few others, and are of one of two kinds:
 - each has a name of its own, in any argument, where few other heads have a variable or a blank; or
 - they're told apart by a mix of names, and any variables or blanks are in the same places in each.
 
-For those, twice the rules take about twice as long. The last column is one request for each rule.
+A name doesn't tell a head apart from rivals that have a blank or a variable in its place. "Few" of
+those means up to about 7 in a small registry, 12 among 10,000 rules, and 50 among 100,000 or more.
+With just 100 like `Make(T7, ?_)` among the 100,000 with flags in the table below, adding and
+resolving take about three times as long with the flags first: 2 s against 0.6 s, or 5 s against
+1.7 s on a slower machine. With 490 among a million, they take 60 s against 6 s.
+
+For both kinds, twice the rules take about twice as long. The last column is one request for each
+rule.
 
 | Heads like | Rules | Adding | Resolving |
 |-|-|-|-|
@@ -244,76 +307,3 @@ Stacks share their layers. A registry is copied once as it's put on a stack, if 
 Putting a thousand ten-rule registries on a stack of 100,000 rules, each alone, and resolving three
 steps with each, takes about 10 ms in all. That time grows with the number of layers, since a lookup
 tries them in turn: it's 0.2 seconds if those rules are in 1,000 layers, and 2 seconds in 10,000.
-
-## What's proved
-One head is *more specific* than another if replacing the other's variables and blanks can give it,
-but not the other way around. A repeated variable can't be replaced by a part that has a blank,
-since two blanks needn't match the same thing.
-
-- **Matching.** A head matches a request exactly when filling in its variables and blanks can give
-  that request. A variable stands for the same thing in each place, and each blank for anything.
-- **Bindings.** A choice or a step has a binding for each of its head's variables, and no others.
-- **Rules.** A rule that `Rule.new` accepts has just what you gave it. No premise has a blank, and
-  each variable in a premise is in the head, so a premise can always be filled in. That every valid
-  rule is accepted is only tested.
-- **Adding.** A head is refused if it shares a request with one in the registry and neither is more
-  specific, so no registry has such a pair. A refusal names the earliest head that conflicts in that
-  way, though that the two share a request is only checked on every call. A refusal leaves the
-  registry as it was. An accepted rule goes last, and the others are kept.
-- **Choosing.** A rule is chosen if any matches, and it's more specific than each other one that
-  does. That holds for heads of any length, and whatever order they were added in.
-- **Stacking.** A new stack has the old one's layers, and then the new registry. A stack chooses a
-  rule if any layer has a match, and it's the most specific one of the highest such layer. A new top
-  layer that doesn't match a request doesn't change which choice is the right one for it.
-- **A tree,** from a registry or a stack. Its root is your request, and no request has two steps in
-  one layer. Each step has its layer's most specific rule for its request, and each premise has a
-  step for just what it asks for, with the same meanings for the variables. The root and each
-  premise get the highest layer with a match, among those that they may look in. The tree is within
-  both limits.
-- **A failure,** from either. Its chain starts at your request, and each later request is a premise
-  of the rule for the one before. Those rules and their layers are the ones that a tree would use.
-  Its `reason` and `beneath` are true of the last request. For `:too_many`, your request really does
-  lead to that many other steps. Its `turn` is only tested.
-- **A failure's message.** An `Unresolved`'s message is at most 14,000 bytes. Dividing the chain
-  into requests to show and runs to leave out keeps every place once, in order. That the message
-  then prints all of those, and shows the right requests, is only tested.
-- **A syntax error's message.** The piece of the source that's picked for quoting is at most 200
-  bytes, and has the error's offset. It's the whole of a source of up to 200 bytes. Just where a
-  longer one is cut, and that the message then prints that piece, are only tested.
-- **Resolving always ends,** though nothing limits the memory that it takes.
-
-Where those proofs stop:
-- Two requests count as equal if their SHA-256 fingerprints are. What's proved of overlaps and of
-  the most specific rule supposes that no two different parts of a request share one. That
-  fingerprints tell requests apart is only tested.
-- They're about calls that return or fail, and don't rule out a panic.
-- They take the claims of Stet's own libraries as given, and generic code is proved for the provider
-  types used here.
-
-**Checked on every call.** These come from graph searches that aren't proved here, so a wrong answer
-would panic rather than be returned.
-- A step comes after its premises, except for one that leads back to it when its own rule permits
-  cycles. It's proved that a tree which passes has no cycle that none of the rules on it permits.
-  For "leads back", the check trusts the graph library's components, as the search does.
-- Both heads match a refusal's `example`, so heads that share nothing aren't refused.
-- When heads are accepted because only an infinite request could match both, that's really so.
-- When a forbidden cycle was hidden behind a permitted one, the cycle that's reported is real.
-
-**Only tested.** tests/model.tests compares the package with a plain model, on all graphs of three
-requests with up to two different premises each, and on random registries and stacks. Those include
-blanks, heads of more than 256 names and variables, and searches that meet each limit. It tests:
-- that the checks above always pass;
-- that a tree has no step which your request doesn't need;
-- which of several problems is reported;
-- that a chain doesn't repeat a step before its end;
-- that a top layer which matches none of the requests leaves the whole tree or failure as it was;
-- that a blank is ranked as a new variable would be.
-
-These are only tested too:
-- **Reading and printing,** including outlines and the limit on nesting. The proofs start from the
-  rule that `Rule.parse` returns, so they don't cover how it takes `^`, `?_` or `permits_cycles`.
-  tests/printing.tests prints every character and reads it back, and tests/message_model.tests
-  checks messages and their turns on random chains.
-- **Speed and memory.** The scripts in test/ time large inputs, large and tall stacks, and heads of
-  random shapes, with their names in each argument and in growing numbers. They also measure the
-  memory for passing large parts along, and print trees that are a million levels deep.
